@@ -1,0 +1,20 @@
+// The commands that change the desk. Each is logged before it's answered, and run again after a
+// restart, so its result may depend only on the desk and on what the command holds.
+import bytes { Bytes }
+import server/state_machine
+import ./desk { Desk, Placement, Position }
+import ./names { Name }
+import ./refusal { Refusal }
+
+pub shared port Engine = state_machine.Machine<Desk, Command, (), Answer, Refusal, ()>
+
+pub type Command = place(name: Name, position: Position)
+pub Command is Bytes
+
+pub type Answer = placed(Placement)
+
+pub fn execute(edit state: Desk, command: Command) -> Answer {
+  match command {
+    :place(name, position) => :placed(state.place(name, position))
+  }
+}

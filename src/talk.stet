@@ -1,0 +1,49 @@
+// Handles one connection: it reads each line, and replies once what the reply reports is on disk.
+import error
+import net
+import server/listener
+import server/state_machine
+import ./commands { Engine }
+import ./protocol
+import ./refusal { Refusal }
+
+const max_line_size = 1024
+
+pub const options: listener.Options = listener.Options { shutdown_timeout: 30s }
+
+pub fn handle_connection(edit connection: listener.Connection) {
+  loop {
+    connection.mark_idle()  // A shutdown doesn't wait for a connection that is between requests.
+    line = connection.read_line(max_line_size)
+
+    // The client may be speaking some other protocol, so its later lines mustn't be run.
+    reply = respond(line) else return connection.send("ERR bad_request\n")
+    connection.send(reply)
+    connection.flush()  // The next request may wait for the disk.
+  }
+}
+
+// Returns none for a line that isn't a request.
+fn respond(line: [u8]) -> Text? {
+  {
+    command = try protocol.parse(line)
+    protocol.format_answer(state_machine.execute(Engine, command))
+  } catch e {
+    match e {
+      Refusal(reason) => protocol.format_refusal(reason)
+      error.Error(failure) => if failure.status == 507 {
+        "ERR no_room\n"
+      } else {
+        "ERR try_again\n"
+      }
+    }
+  }
+}
+
+pub fn send_goodbye(socket: net.Conn, reason: listener.EndReason) {
+  match reason {
+    :full | :draining => _ = Net.write(socket, "ERR try_again\n")
+    :too_long => _ = Net.write(socket, "ERR bad_request\n")
+    :idle | :stopped(_) | :closed | :aborted => {}
+  }
+}

@@ -25,4 +25,15 @@ pub fn format_answer(answer: Answer) -> Text {
   }
 }
 
-pub fn format_refusal(reason: Refusal) -> Text { "ERR {reason.name}\n" }
+pub fn format_refusal(reason: Refusal) -> Text {
+  description = match reason {
+    :bad_station => "bad_station"
+    :bad_position => "bad_position"
+    :too_many_stations => "too_many_stations"
+    :too_many_readings => "too_many_readings"
+    :future_date => "future_date"
+    :conflict(stored) => "conflict {stored.electrode.name.upper_ascii()} {stored.potential}"
+  }
+
+  "ERR {description}\n"
+}

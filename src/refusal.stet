@@ -1,3 +1,10 @@
 // Why a request wasn't carried out. A refused request changes nothing.
+import ./readings { Reading }
 
-pub type Refusal = bad_station | bad_position | too_many_stations
+pub type Refusal =
+  | bad_station
+  | bad_position
+  | too_many_stations
+  | too_many_readings
+  | future_date
+  | conflict(stored: Reading)  // The crew has filed other values for this station and date.

@@ -1,0 +1,88 @@
+// The readings of one station, grouped into surveys.
+import bytes { Bytes }
+import time
+import ./readings { Reading }
+import ./refusal { Refusal }
+import ./surveys { Survey }
+
+pub const max_readings = 20_000  // That's one a day for over 50 years.
+
+pub type History { pub readonly surveys: List<Survey> = [] }
+  // The surveys are in order of date, whenever they were filed, and no date has two.
+  claim every i in 1..@surveys.size { @surveys[i - 1].date < @surveys[i].date }
+  // No crew has two readings in one survey.
+  claim every survey in @surveys {
+    every i in 1..survey.readings.size { survey.readings[i - 1].crew < survey.readings[i].crew }
+  }
+
+pub History is Bytes
+
+pub fn new() -> History { History {} }
+
+pub spec fn History.holds(self, date: time.Date, reading: Reading) -> Bool {
+  any survey in @surveys { survey.date == date and survey.readings.has(reading) }
+}
+
+pub spec fn History.has_filed(self, date: time.Date, crew: Str) -> Bool {
+  any survey in @surveys {
+    survey.date == date and survey.readings.any(each => each.crew == crew)
+  }
+}
+
+pub fn History.reading_count(self) -> Int { @surveys.sum(survey => survey.readings.size) }
+
+pub type Filing = stored | duplicate
+
+// Stores a reading, unless it's here already. `today` is the latest date that a survey can have.
+pub fn History.file(edit self, date: time.Date, reading: Reading, today: time.Date) -> Filing {
+  // **Filing again.** The same reading is confirmed, other values are refused, and neither is
+  // stored.
+  claim if (old self).holds(date, reading) {
+    succeeds and result is :duplicate
+  } else if (old self).has_filed(date, reading.crew) {
+    fails
+  } else {
+    succeeds == (date <= today and (old self).reading_count() < max_readings)
+      and (fails or result is :stored)
+  }
+
+  claim if fails or result is :duplicate { identical(self, old self) }
+
+  // It gains this reading and no other, and loses none.
+  claim if succeeds {
+    every day: time.Date {
+      every other: Reading {
+        @holds(day, other) == ((old self).holds(day, other) or (day == date and other == reading))
+      }
+    }
+  }
+
+  if @find(date, reading.crew) is some(stored) {
+    if stored != reading { fail Refusal.conflict(stored) }
+    return :duplicate
+  }
+
+  if date > today { fail Refusal.future_date }
+  if @reading_count() >= max_readings { fail Refusal.too_many_readings }
+
+  at = @surveys.partition_point(each => each.date < date)
+  if at < @surveys.size and @surveys[at].date == date {
+    edit taken = @surveys[at].readings
+    taken.insert(taken.partition_point(each => each.crew < reading.crew), reading)
+  } else {
+    @surveys.insert(at, Survey { date, readings: [reading] })
+  }
+
+  :stored
+}
+
+// Returns what a crew has filed for a date.
+fn History.find(self, date: time.Date, crew: Str) -> Reading? {
+  claim if result is some(found) { found.crew == crew and @holds(date, found) }
+  claim every reading: Reading {
+    if reading.crew == crew and @holds(date, reading) { result == reading }
+  }
+
+  survey = try @surveys.first_where(each => each.date == date)
+  try survey.readings.first_where(each => each.crew == crew)
+}

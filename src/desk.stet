@@ -1,17 +1,44 @@
-// All that the server keeps: the stations along the route.
+// All that the server keeps: the stations along the route, and their readings.
 import bytes { Bytes }
+import time
 import server/state_machine
+import ./history { Filing, History }
 import ./names { Name }
+import ./readings { Reading }
 import ./refusal { Refusal }
+import ./surveys { Status, status_of }
 
 const max_stations = 100_000
 
 // A distance along the route, in meters from its start.
 pub type Position = Int where 0 <= it <= 100_000_000
 
-pub type Station { pub readonly position: Position }
+pub type Station {
+  pub readonly position: Position,
+  pub readonly history: History,
+  pub readonly status: Status,
+}
+  // A station's mark is never out of date.
+  claim @status == status_of(@history.surveys)
+
+fn Station.new(position: Position, take past: History) -> Station {
+  status = status_of(past.surveys)
+  Station { position, history: past, status }
+}
 
 pub type Desk { pub readonly stations: Map<Name, Station> = Map() }
+  // No command removes a station, or loses or changes one of its readings.
+  claim every method except [restore] { keeps_readings(old self, self) }
+
+spec fn keeps_readings(was: Desk, now: Desk) -> Bool {
+  every name, station in was.stations {
+    now.stations.has(name) and every date: time.Date {
+      every reading: Reading {
+        if station.history.holds(date, reading) { now.stations[name].history.holds(date, reading) }
+      }
+    }
+  }
+}
 
 pub fn new() -> Desk { Desk {} }
 
@@ -26,22 +53,54 @@ pub fn Desk.place(edit self, name: Name, position: Position) -> Placement {
   }
 
   if @stations.size >= max_stations { fail Refusal.too_many_stations }
-  @stations[name] = Station { position }
+  @stations[name] = Station(position, history.new())
   :added
 }
 
+// What a crew is told about a reading. `status` is the station's, with all that's been filed.
+pub data Receipt { filing: Filing, reading: Reading, status: Status }
+
+pub fn Desk.file(
+  edit self,
+  name: Name,
+  date: time.Date,
+  reading: Reading,
+  today: time.Date,
+) -> Receipt {
+  // A crew gets a receipt only for a reading that's on record at the station that it named.
+  claim if succeeds {
+    @stations.get(name) is some(station)
+      and station.history.holds(date, reading)
+      and result.status == station.status
+  }
+
+  claim if fails or result.filing is :duplicate { @stations == old @stations }
+  claim every other: Name {
+    other == name or @stations.get(other) == (old @stations).get(other)
+  }
+
+  edit station = @stations.get(name) else fail Refusal.unknown_station
+  filing = station.history.file(date, reading, today)
+
+  // A late reading can land anywhere in the history, so all of it is judged again.
+  station.status = status_of(station.history.surveys)
+  Receipt { filing, reading, status: station.status }
+}
+
 // A snapshot has one of these for each station.
-pub data SavedStation { name: Name, position: Position }
+pub data SavedStation { name: Name, position: Position, history: History }
 pub SavedStation is Bytes
 
 pub Desk is state_machine.InRows {
   Row = SavedStation
 
   fn each_row(self, save: fn(take SavedStation)) {
-    for name, station in @stations { save(SavedStation { name, position: station.position }) }
+    for name, station in @stations {
+      save(SavedStation { name, position: station.position, history: station.history })
+    }
   }
 
   fn restore(edit self, row: SavedStation) {
-    @stations[row.name] = Station { position: row.position }
+    @stations[row.name] = Station(row.position, row.history)
   }
 }

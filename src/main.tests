@@ -1,6 +1,8 @@
 // These tests run the real main on a simulated network, disk and clock. It starts on 2027-03-01,
 // just after 09:00 UTC.
-import server/scenarios { checkpoint, power_loss, send_sigterm, start, write_bytes }
+import server/scenarios {
+  checkpoint, close, move_clock, power_loss, send_sigterm, set_disk_fault, start, wait, write_bytes,
+}
 
 with scenarios
 
@@ -12,6 +14,14 @@ fn with_server(scenario: fn()) {
 // there wasn't one.
 fn ask(connection: Str, request: Str) -> Text {
   write_bytes(connection, "{request}\n", 10s).bytes().utf8_lossy().trim_end()
+}
+
+// The same, for a server that has the station TS-1.
+fn with_station(scenario: fn()) {
+  with_server(() => {
+    expect ask("setup", "STATION TS-1 500") == "OK added"
+    scenario()
+  })
 }
 
 test "a station is registered once, and can be moved" {
@@ -64,5 +74,90 @@ test "a shutdown doesn't wait for an idle client" {
     expect since.exit_codes() == [0]
     elapsed_ms = checkpoint().at - since.at
     expect elapsed_ms < 1000
+  })
+}
+
+test "a station fails, and recovers after two surveys with one type of electrode" {
+  with_station(() => {
+    expect ask("a", "FILE TS-1 2027-01-01 ANN CSE -850") == "OK stored -850 pass compliant"
+    expect ask("a", "FILE TS-1 2027-01-02 ANN ZINC +251") == "OK stored -849 fail deficient 0/2"
+    expect ask("a", "FILE TS-1 2027-01-03 ANN SCE -780") == "OK stored -850 pass deficient 1/2 SCE"
+    expect ask("b", "FILE TS-1 2027-01-04 BO SSC -810") == "OK stored -860 pass deficient 1/2 SSC"
+    expect ask("a", "FILE TS-1 2027-01-05 ANN SSC -800") == "OK stored -850 pass compliant"
+  })
+}
+
+test "a reading that's filed again isn't a second survey, however it's spelled" {
+  with_station(() => {
+    expect ask("a", "FILE TS-1 2027-01-01 ANN CSE -700") == "OK stored -700 fail deficient 0/2"
+    expect ask("a", "FILE TS-1 2027-01-02 ANN CSE -900") == "OK stored -900 pass deficient 1/2 CSE"
+    expect ask("b", "file ts-1  2027-01-02 Ann cse -0900")
+      == "OK duplicate -900 pass deficient 1/2 CSE"
+    expect ask("a", "FILE TS-1 2027-01-01 ANN SCE -900") == "ERR conflict CSE -700"
+  })
+}
+
+test "a late reading takes its place by date" {
+  with_station(() => {
+    expect ask("a", "FILE TS-1 2027-01-05 ANN CSE -900") == "OK stored -900 pass compliant"
+    expect ask("b", "FILE TS-1 2027-01-02 BO CSE -700") == "OK stored -700 fail deficient 1/2 CSE"
+    expect ask("b", "FILE TS-1 2027-01-01 BO CSE -900") == "OK stored -900 pass deficient 1/2 CSE"
+    expect ask("b", "FILE TS-1 2027-01-03 BO CSE -900") == "OK stored -900 pass compliant"
+    expect ask("b", "FILE TS-1 2027-01-04 BO SCE -900") == "OK stored -970 pass deficient 1/2 CSE"
+  })
+}
+
+test "a date is accepted once it has begun somewhere" {
+  with_station(() => {
+    expect ask("a", "FILE TS-1 9999-12-31 ANN CSE -900") == "ERR future_date"
+    expect ask("a", "FILE TS-1 2027-03-02 ANN CSE -900") == "ERR future_date"
+    move_clock(1h)
+    expect ask("a", "FILE TS-1 2027-03-02 ANN CSE -900") == "OK stored -900 pass compliant"
+  })
+}
+
+test "a reading with a wrong value is refused" {
+  with_station(() => {
+    expect ask("a", "FILE TS-2 2027-01-01 ANN CSE -900") == "ERR unknown_station"
+    expect ask("a", "FILE TS-1 2027-02-29 ANN CSE -900") == "ERR bad_date"
+    expect ask("a", "FILE TS-1 2027-01-01 ANN! CSE -900") == "ERR bad_crew"
+    expect ask("a", "FILE TS-1 2027-01-01 ANN IRON -900") == "ERR bad_electrode"
+    for potential in ["-0.9", "-849.6", "-900mV", "-100001", "100001", "-99999999999999999999"] {
+      expect ask("a", "FILE TS-1 2027-01-01 ANN CSE {potential}") == "ERR bad_potential"
+    }
+
+    expect ask("a", "FILE TS-1 2027-01-01 ANN ZINC -100000") == "OK stored -101100 pass compliant"
+  })
+}
+
+test "a line that's cut off by a lost connection isn't filed" {
+  with_station(() => {
+    expect write_bytes("a", "FILE TS-1 2027-01-01 ANN CSE -90", 1s).bytes().is_empty()
+    close("a")
+    expect ask("b", "FILE TS-1 2027-01-01 ANN CSE -900") == "OK stored -900 pass compliant"
+  })
+}
+
+test "the readings and the count outlast a power failure and a shutdown" {
+  with_station(() => {
+    expect ask("a", "FILE TS-1 2027-01-01 ANN CSE -700") == "OK stored -700 fail deficient 0/2"
+    power_loss()
+    start([])
+    expect ask("b", "FILE TS-1 2027-01-02 ANN CSE -900") == "OK stored -900 pass deficient 1/2 CSE"
+    send_sigterm()
+    start([])
+    expect ask("c", "FILE TS-1 2027-01-01 ANN CSE -700")
+      == "OK duplicate -700 fail deficient 1/2 CSE"
+    expect ask("c", "FILE TS-1 2027-01-03 ANN CSE -900") == "OK stored -900 pass compliant"
+  })
+}
+
+test "a reading that doesn't fit on the disk is refused, and can be filed later" {
+  with_station(() => {
+    set_disk_fault(:full)
+    expect ask("a", "FILE TS-1 2027-01-01 ANN CSE -700") == "ERR no_room"
+    set_disk_fault(:ok)
+    wait(10s)
+    expect ask("a", "FILE TS-1 2027-01-01 ANN CSE -700") == "OK stored -700 fail deficient 0/2"
   })
 }

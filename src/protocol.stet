@@ -1,13 +1,25 @@
 // Reads request lines and writes replies. README.md describes the protocol.
+import time
 import ./commands { Answer, Command }
 import ./desk { Position }
 import ./names { Name }
+import ./readings { Electrode, Millivolts, Reading }
 import ./refusal { Refusal }
+import ./surveys { Status }
+
+// Crews date their surveys by local time, which is at most this far ahead of UTC.
+const max_zone_offset = 14h
 
 // Returns none for a line that isn't a request, and fails if just one of its values is wrong.
-pub fn parse(line: [u8]) -> Command? {
+pub fn parse(line: [u8], now: Moment) -> Command? {
   match line.utf8_lossy().upper_ascii().words().list() {
     ["STATION", name, position] => :place(parse_station(name), parse_position(position))
+    ["FILE", name, date, crew, electrode, potential] => :file(
+      parse_station(name),
+      time.Date.parse(date) else fail Refusal.bad_date,
+      parse_reading(crew, electrode, potential),
+      time.date(now + max_zone_offset),
+    )
     else => none
   }
 }
@@ -19,9 +31,24 @@ fn parse_position(word: Str) -> Position {
   Position.of(meters) else fail Refusal.bad_position
 }
 
+fn parse_reading(crew: Str, electrode: Str, potential: Str) -> Reading {
+  Reading {
+    crew: names.parse(crew) else fail Refusal.bad_crew,
+    electrode: Electrode.from_name(electrode.lower_ascii()) else fail Refusal.bad_electrode,
+    potential: parse_potential(potential),
+  }
+}
+
+fn parse_potential(word: Str) -> Millivolts {
+  millivolts = word.to_int() else fail Refusal.bad_potential
+  Millivolts.of(millivolts) else fail Refusal.bad_potential
+}
+
 pub fn format_answer(answer: Answer) -> Text {
   match answer {
     :placed(placement) => "OK {placement.name}\n"
+    :filed(receipt) =>
+      "OK {receipt.filing.name} {format_verdict(receipt.reading)} {format_status(receipt.status)}\n"
   }
 }
 
@@ -29,11 +56,32 @@ pub fn format_refusal(reason: Refusal) -> Text {
   description = match reason {
     :bad_station => "bad_station"
     :bad_position => "bad_position"
+    :bad_date => "bad_date"
+    :bad_crew => "bad_crew"
+    :bad_electrode => "bad_electrode"
+    :bad_potential => "bad_potential"
+    :unknown_station => "unknown_station"
     :too_many_stations => "too_many_stations"
     :too_many_readings => "too_many_readings"
     :future_date => "future_date"
-    :conflict(stored) => "conflict {stored.electrode.name.upper_ascii()} {stored.potential}"
+    :conflict(stored) => "conflict {format_electrode(stored.electrode)} {stored.potential}"
   }
 
   "ERR {description}\n"
+}
+
+fn format_electrode(electrode: Electrode) -> Text { electrode.name.upper_ascii() }
+
+fn format_verdict(reading: Reading) -> Text {
+  verdict = if reading.passes() { "pass" } else { "fail" }
+  "{reading.converted()} {verdict}"
+}
+
+fn format_status(status: Status) -> Text {
+  match status {
+    :unsurveyed => "unsurveyed"
+    :compliant => "compliant"
+    :deficient(none) => "deficient 0/2"
+    :deficient(some(electrode)) => "deficient 1/2 {format_electrode(electrode)}"
+  }
 }

@@ -4,6 +4,11 @@ import ./readings { Reading }
 pub type Refusal =
   | bad_station
   | bad_position
+  | bad_date
+  | bad_crew
+  | bad_electrode
+  | bad_potential
+  | unknown_station
   | too_many_stations
   | too_many_readings
   | future_date

@@ -26,7 +26,7 @@ pub fn handle_connection(edit connection: listener.Connection) {
 // Returns none for a line that isn't a request.
 fn respond(line: [u8]) -> Text? {
   {
-    command = try protocol.parse(line)
+    command = try protocol.parse(line, Clock.now())
     protocol.format_answer(state_machine.execute(Engine, command))
   } catch e {
     match e {

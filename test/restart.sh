@@ -23,16 +23,20 @@ check() {
 
 start_server
 check 'STATION TS-1 500' 'OK added'
+check 'FILE TS-1 2020-01-01 ANN CSE -700' 'OK stored -700 fail deficient 0/2'
 
 kill -9 "$pid"
 wait "$pid" 2> /dev/null || true
 start_server
 check 'STATION TS-1 500' 'OK unchanged'
+check 'FILE TS-1 2020-02-01 ANN SCE -800' 'OK stored -870 pass deficient 1/2 SCE'
 
 kill "$pid"
 wait "$pid"
 start_server
 check 'STATION TS-1 500' 'OK unchanged'
+check 'FILE TS-1 2020-02-01 ANN SCE -800' 'OK duplicate -870 pass deficient 1/2 SCE'
+check 'FILE TS-1 2020-03-01 ANN SCE -800' 'OK stored -870 pass compliant'
 
 kill "$pid"
 wait "$pid"

@@ -5,10 +5,11 @@ import time
 import server/state_machine
 import ./desk { Desk, Placement, Position, Receipt }
 import ./names { Name }
+import ./queries { Query, Report }
 import ./readings { Reading }
 import ./refusal { Refusal }
 
-pub shared port Engine = state_machine.Machine<Desk, Command, (), Answer, Refusal, ()>
+pub shared port Engine = state_machine.Machine<Desk, Command, Query, Answer, Refusal, Report>
 
 pub type Command =
   | place(name: Name, position: Position)

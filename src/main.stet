@@ -9,6 +9,7 @@ import server/listener
 import server/state_machine
 import ./commands { Engine }
 import ./desk
+import ./queries
 import ./talk
 
 data Options is cli.Cli {
@@ -38,7 +39,7 @@ fn main() {
       folder,
       desk.new,
       execute: commands.execute,
-      look_up: (_, _) => (),
+      look_up: queries.look_up,
       serve: () => serve(options.listen),
     )
   }

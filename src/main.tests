@@ -156,8 +156,34 @@ test "a reading that doesn't fit on the disk is refused, and can be filed later"
   with_station(() => {
     set_disk_fault(:full)
     expect ask("a", "FILE TS-1 2027-01-01 ANN CSE -700") == "ERR no_room"
+    expect ask("b", "HISTORY TS-1") == "OK 0 500 unsurveyed"
     set_disk_fault(:ok)
     wait(10s)
     expect ask("a", "FILE TS-1 2027-01-01 ANN CSE -700") == "OK stored -700 fail deficient 0/2"
+  })
+}
+
+test "a history lists each reading once, by date, with the status after its survey" {
+  with_station(() => {
+    expect ask("engineer", "HISTORY TS-2") == "ERR unknown_station"
+    expect ask("engineer", "HISTORY TS-1") == "OK 0 500 unsurveyed"
+    for reading in [
+      "2027-01-03 BO ZINC 200",
+      "2027-01-01 BO CSE -700",
+      "2027-01-02 ANN ZINC 100",
+      "2027-01-01 ANN SSC -900",
+      "2027-01-03 BO ZINC 200",
+    ] {
+      expect ask("crew", "FILE TS-1 {reading}").starts_with("OK")
+    }
+
+    expect ask("engineer", "STATION TS-1 550") == "OK moved"
+    expect ask("engineer", "history ts-1") == """
+      OK 4 550 compliant
+      2027-01-01 ANN SSC -900 -950 pass deficient 0/2
+      2027-01-01 BO CSE -700 -700 fail deficient 0/2
+      2027-01-02 ANN ZINC 100 -1000 pass deficient 1/2 ZINC
+      2027-01-03 BO ZINC 200 -900 pass compliant
+      """
   })
 }

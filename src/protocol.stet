@@ -1,8 +1,9 @@
 // Reads request lines and writes replies. README.md describes the protocol.
 import time
 import ./commands { Answer, Command }
-import ./desk { Position }
+import ./desk { Position, Station }
 import ./names { Name }
+import ./queries { Query, Report }
 import ./readings { Electrode, Millivolts, Reading }
 import ./refusal { Refusal }
 import ./surveys { Status }
@@ -10,16 +11,21 @@ import ./surveys { Status }
 // Crews date their surveys by local time, which is at most this far ahead of UTC.
 const max_zone_offset = 14h
 
+pub type Request = command(Command) | query(Query)
+
 // Returns none for a line that isn't a request, and fails if just one of its values is wrong.
-pub fn parse(line: [u8], now: Moment) -> Command? {
+pub fn parse(line: [u8], now: Moment) -> Request? {
   match line.utf8_lossy().upper_ascii().words().list() {
-    ["STATION", name, position] => :place(parse_station(name), parse_position(position))
-    ["FILE", name, date, crew, electrode, potential] => :file(
-      parse_station(name),
-      time.Date.parse(date) else fail Refusal.bad_date,
-      parse_reading(crew, electrode, potential),
-      time.date(now + max_zone_offset),
+    ["STATION", name, position] => :command(:place(parse_station(name), parse_position(position)))
+    ["FILE", name, date, crew, electrode, potential] => :command(
+      :file(
+        parse_station(name),
+        time.Date.parse(date) else fail Refusal.bad_date,
+        parse_reading(crew, electrode, potential),
+        time.date(now + max_zone_offset),
+      )
     )
+    ["HISTORY", name] => :query(:history(parse_station(name)))
     else => none
   }
 }
@@ -52,6 +58,29 @@ pub fn format_answer(answer: Answer) -> Text {
   }
 }
 
+pub fn format_report(report: Report) -> Text {
+  match report {
+    :history(some(station)) => format_history(station)
+    :history(none) => format_refusal(:unknown_station)
+  }
+}
+
+// Each reading's line ends with the status that its survey left the station in.
+fn format_history(station: Station) -> Text {
+  var reply =
+    "OK {station.history.reading_count()} {station.position} {format_status(station.status)}\n"
+  var status = Status.unsurveyed
+  for survey in station.history.surveys {
+    status = status.after(survey)
+    for reading in survey.readings {
+      reply.add("{survey.date} {reading.crew} {format_measurement(reading)} ")
+      reply.add("{format_verdict(reading)} {format_status(status)}\n")
+    }
+  }
+
+  reply
+}
+
 pub fn format_refusal(reason: Refusal) -> Text {
   description = match reason {
     :bad_station => "bad_station"
@@ -64,13 +93,17 @@ pub fn format_refusal(reason: Refusal) -> Text {
     :too_many_stations => "too_many_stations"
     :too_many_readings => "too_many_readings"
     :future_date => "future_date"
-    :conflict(stored) => "conflict {format_electrode(stored.electrode)} {stored.potential}"
+    :conflict(stored) => "conflict {format_measurement(stored)}"
   }
 
   "ERR {description}\n"
 }
 
 fn format_electrode(electrode: Electrode) -> Text { electrode.name.upper_ascii() }
+
+fn format_measurement(reading: Reading) -> Text {
+  "{format_electrode(reading.electrode)} {reading.potential}"
+}
 
 fn format_verdict(reading: Reading) -> Text {
   verdict = if reading.passes() { "pass" } else { "fail" }

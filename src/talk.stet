@@ -9,6 +9,9 @@ import ./refusal { Refusal }
 
 const max_line_size = 1024
 
+// A report's size isn't known until it's made, so each one waits until the largest would fit.
+const max_report_memory = 32 << 20
+
 pub const options: listener.Options = listener.Options { shutdown_timeout: 30s }
 
 pub fn handle_connection(edit connection: listener.Connection) {
@@ -17,25 +20,28 @@ pub fn handle_connection(edit connection: listener.Connection) {
     line = connection.read_line(max_line_size)
 
     // The client may be speaking some other protocol, so its later lines mustn't be run.
-    reply = respond(line) else return connection.send("ERR bad_request\n")
+    reply = respond(edit connection, line) else return connection.send("ERR bad_request\n")
     connection.send(reply)
     connection.flush()  // The next request may wait for the disk.
   }
 }
 
 // Returns none for a line that isn't a request.
-fn respond(line: [u8]) -> Text? {
+fn respond(edit connection: listener.Connection, line: [u8]) -> Text? {
   {
-    command = try protocol.parse(line, Clock.now())
-    protocol.format_answer(state_machine.execute(Engine, command))
+    match try protocol.parse(line, Clock.now()) {
+      :command(command) => protocol.format_answer(state_machine.execute(Engine, command))
+      :query(query) => {
+        connection.reserve_memory(max_report_memory)
+        protocol.format_report(state_machine.look_up(Engine, query))
+      }
+    }
   } catch e {
     match e {
       Refusal(reason) => protocol.format_refusal(reason)
-      error.Error(failure) => if failure.status == 507 {
-        "ERR no_room\n"
-      } else {
-        "ERR try_again\n"
-      }
+      error.Error { status: 507, .. } => "ERR no_room\n"
+      error.Error(_) => "ERR try_again\n"
+      listener.EndReason(reason) => fail reason
     }
   }
 }

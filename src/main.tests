@@ -187,3 +187,34 @@ test "a history lists each reading once, by date, with the status after its surv
       """
   })
 }
+
+test "a segment lists its deficient stations along the route, with both ends included" {
+  with_server(() => {
+    for station in ["E 301", "D 300", "C 100", "B 100", "A 99", "GOOD 200", "NEW 200"] {
+      expect ask("engineer", "STATION {station}") == "OK added"
+    }
+
+    for name in ["A", "B", "C", "D", "E"] {
+      expect ask("crew", "FILE {name} 2027-01-01 ANN CSE -700").starts_with("OK stored")
+    }
+
+    for name in ["C", "GOOD"] {
+      expect ask("crew", "FILE {name} 2027-02-01 ANN SCE -800").starts_with("OK stored")
+    }
+
+    expect ask("engineer", each("DEFICIENT 100 300", "DEFICIENT 300 100")) == """
+      OK 3
+      B 100 2027-01-01 deficient 0/2
+      C 100 2027-02-01 deficient 1/2 SCE
+      D 300 2027-01-01 deficient 0/2
+      """
+    expect ask("engineer", "DEFICIENT 101 299") == "OK 0"
+    expect ask("engineer", "DEFICIENT -1 299") == "ERR bad_position"
+
+    // One station recovers, and another turns out to be somewhere else.
+    expect ask("crew", "FILE C 2027-02-02 ANN SCE -800") == "OK stored -870 pass compliant"
+    expect ask("engineer", "STATION B 5000") == "OK moved"
+    expect ask("engineer", "DEFICIENT 100 100") == "OK 0"
+    expect ask("engineer", "DEFICIENT 5000 5000") == "OK 1\nB 5000 2027-01-01 deficient 0/2"
+  })
+}

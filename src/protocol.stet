@@ -3,7 +3,7 @@ import time
 import ./commands { Answer, Command }
 import ./desk { Position, Station }
 import ./names { Name }
-import ./queries { Query, Report }
+import ./queries { Finding, Query, Report }
 import ./readings { Electrode, Millivolts, Reading }
 import ./refusal { Refusal }
 import ./surveys { Status }
@@ -26,6 +26,7 @@ pub fn parse(line: [u8], now: Moment) -> Request? {
       )
     )
     ["HISTORY", name] => :query(:history(parse_station(name)))
+    ["DEFICIENT", from, to] => :query(:deficient(parse_position(from), parse_position(to)))
     else => none
   }
 }
@@ -62,6 +63,7 @@ pub fn format_report(report: Report) -> Text {
   match report {
     :history(some(station)) => format_history(station)
     :history(none) => format_refusal(:unknown_station)
+    :deficient(findings) => format_findings(findings)
   }
 }
 
@@ -76,6 +78,15 @@ fn format_history(station: Station) -> Text {
       reply.add("{survey.date} {reading.crew} {format_measurement(reading)} ")
       reply.add("{format_verdict(reading)} {format_status(status)}\n")
     }
+  }
+
+  reply
+}
+
+fn format_findings(findings: [Finding]) -> Text {
+  var reply = "OK {findings.size}\n"
+  for each in findings {
+    reply.add("{each.name} {each.position} {each.last_survey} {format_status(each.status)}\n")
   }
 
   reply

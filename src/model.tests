@@ -1,0 +1,67 @@
+// A slow, plain version of the rules, written from SPEC.md and NOTES.md. It calls none of the
+// server's code, so that a mistake there can't be in both.
+
+// One reading. `day` is a day of January 2027.
+pub data Entry { day: Int, crew: Text, electrode: Text, potential: Int }
+
+pub fn Entry.words(self) -> Text {
+  "2027-01-{@day.zero_pad(2)} {@crew} {@electrode} {@potential}"
+}
+
+pub fn Entry.converted(self) -> Int {
+  match @electrode {
+    "CSE" => @potential
+    "SCE" => @potential - 70
+    "SSC" => @potential - 50
+    "ZINC" => @potential - 1100
+    else => panic("no such electrode")
+  }
+}
+
+pub fn Entry.verdict(self) -> Text {
+  if @converted() > -850 { "{@converted()} fail" } else { "{@converted()} pass" }
+}
+
+// Returns the one type of electrode that a day's readings used, or none if they differ.
+fn electrode_on(entries: [Entry], day: Int) -> Text? {
+  used = Set.of(entries.filter(entry => entry.day == day).map(entry => entry.electrode)).keys()
+  if used.size == 1 { used[0] } else { none }
+}
+
+// The entries may be in any order.
+pub fn status(entries: [Entry]) -> Text {
+  if entries.is_empty() { return "unsurveyed" }
+  failed_days = entries.filter(entry => entry.converted() > -850).map(entry => entry.day)
+  last_failure = failed_days.max() else return "compliant"
+
+  days_since = Set.of(entries.map(entry => entry.day).filter(day => day > last_failure)).keys()
+  electrodes = days_since.sorted().map(day => electrode_on(entries, day))
+  for i in 1..electrodes.size {
+    if electrodes[i] is not none and electrodes[i] == electrodes[i - 1] { return "compliant" }
+  }
+
+  if electrodes.last() is some(some(latest)) { "deficient 1/2 {latest}" } else { "deficient 0/2" }
+}
+
+// Returns the reply to HISTORY.
+pub fn history(position: Int, entries: [Entry]) -> Text {
+  var reply = "OK {entries.size} {position} {status(entries)}\n"
+  for entry in entries.sorted_by(each => (each.day, each.crew[..])) {
+    so_far = entries.filter(each => each.day <= entry.day)
+    reply.add("{entry.words()} {entry.verdict()} {status(so_far)}\n")
+  }
+
+  reply
+}
+
+// Returns the reply to FILE.
+pub fn file(edit entries: List<Entry>, entry: Entry) -> Text {
+  if entries.has(entry) { return "OK duplicate {entry.verdict()} {status(entries)}\n" }
+  if entries.first_where(each => each.day == entry.day and each.crew == entry.crew)
+      is some(stored) {
+    return "ERR conflict {stored.electrode} {stored.potential}\n"
+  }
+
+  entries.push(entry)
+  "OK stored {entry.verdict()} {status(entries)}\n"
+}

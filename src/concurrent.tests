@@ -1,0 +1,135 @@
+// Crews file at the same time with the real main, while the simulation reorders its tasks, kills it
+// and breaks its disk. An engineer keeps asking for the station's history meanwhile.
+import sim
+import tasks
+import server/scenarios { power_loss, send_sigterm, start, wait, write_bytes }
+import ./main
+import ./model { Entry }
+
+// What the clients have been told so far.
+shared port Witness = Told { confirm, confirmed, see, is_by_the_rules }
+
+type Told {
+  confirmed_entries: List<Entry> = [],
+  history: Text = "OK 0 500 unsurveyed\n",  // the latest that the engineer has seen
+  due: List<Entry> = [],                    // what had been confirmed when that was asked for
+}
+
+fn Told.confirm(edit self, entry: Entry) { @confirmed_entries.push(entry) }
+
+fn Told.confirmed(self) -> List<Entry> { @confirmed_entries }
+
+fn Told.see(edit self, history: Str, confirmed_before: [Entry]) {
+  @history = history
+  @due = confirmed_before
+  @confirmed_entries += entries_in(history)  // To show a reading is to confirm it.
+}
+
+// The history has no reading twice and has lost none, and each status in it follows the rule.
+fn Told.is_by_the_rules(self) -> Bool {
+  shown = entries_in(@history)
+  @due.all(entry => shown.has(entry)) and @history == model.history(500, shown)
+}
+
+// Returns those of the crews' readings that a history shows, each of them once.
+fn entries_in(history: Str) -> List<Entry> {
+  all_entries.filter(entry => history.contains(entry.words()))
+}
+
+// In the end the station has passed three times since it failed, and is still deficient because the
+// electrode changed. Until Bo's reading arrives, Ann's two passes are consecutive.
+const all_entries: List<Entry> = [
+  Entry { day: 1, crew: "ANN", electrode: "CSE", potential: -700 },
+  Entry { day: 2, crew: "ANN", electrode: "CSE", potential: -900 },
+  Entry { day: 3, crew: "BO", electrode: "ZINC", potential: 200 },
+  Entry { day: 4, crew: "ANN", electrode: "CSE", potential: -910 },
+]
+
+with scenarios, Witness = Told {}
+
+fn with_station(scenario: fn()) {
+  scenarios.run(main.main, settings: ["--listen", "127.0.0.1:8090"], () => {
+    expect ask("setup", "STATION TS-1 500") == "OK added\n"
+    always(() => Witness.is_by_the_rules(), scenario)
+  })
+}
+
+// The reply is empty if there wasn't one.
+fn ask(connection: Str, request: Str) -> Text {
+  write_bytes(connection, "{request}\n", 10s).bytes().utf8_lossy()
+}
+
+// Returns the reply's first two words, such as "OK stored".
+fn file(connection: Str, entry: Entry) -> Text {
+  reply = ask(connection, "FILE TS-1 {entry.words()}")
+  if reply.starts_with("OK") { Witness.confirm(entry) }
+  reply.words().list().first_items(2).join(" ")
+}
+
+// Returns whether the engineer got a history.
+fn watch(connection: Str) -> Bool {
+  confirmed_before = Witness.confirmed()
+  reply = ask(connection, "HISTORY TS-1")
+  if reply is "" | "ERR try_again\n" { return false }
+  Witness.see(reply, confirmed_before)
+  true
+}
+
+test "the rule holds at every step while crews file each reading twice at once" {
+  with_station(() => {
+    replies = simulate(only: [], () => tasks.map_index(2 * all_entries.size, i => {
+      wait(Duration.from_ms(Sim.below(2) * 300))
+      reply = file("crew-{i}", all_entries[i / 2])
+      expect watch("engineer-{i}")
+      reply
+    }))
+
+    for pair in replies.chunks(2) { expect pair.sorted() == ["OK duplicate", "OK stored"] }
+    expect ask("last", "DEFICIENT 0 500") == "OK 1\nTS-1 500 2027-01-04 deficient 1/2 CSE\n"
+  })
+}
+
+test "when a crew files two values for one survey at once, just one is stored" {
+  with_station(() => {
+    potentials = [-700, -900]
+    replies = simulate(only: [], () => tasks.map(potentials, potential => {
+      ask("crew{potential}", "FILE TS-1 2027-01-01 ANN CSE {potential}")
+    }))
+
+    winner =
+      replies.find_where(reply => reply.starts_with("OK stored")) else panic("none was stored")
+    expect replies[1 - winner] == "ERR conflict CSE {potentials[winner]}\n"
+    entry = Entry { day: 1, crew: "ANN", electrode: "CSE", potential: potentials[winner] }
+    expect ask("engineer", "HISTORY TS-1") == model.history(500, [entry])
+  })
+}
+
+test "whatever fails, a confirmed reading is kept, and filing again completes the history" {
+  with_station(() => {
+    simulate(() => {
+      _ = tasks.map_index(all_entries.size, i => {
+        _ = file("crew-{i}", all_entries[i])
+        watch("engineer-{i}")
+      })
+    })
+
+    expect watch("after")
+    for entry in all_entries { expect file("after", entry) is "OK stored" | "OK duplicate" }
+
+    power_loss()
+    start([])
+    expect ask("last", "HISTORY TS-1") == model.history(500, all_entries)
+  })
+}
+
+test "whatever fails as a shutdown takes its snapshot, no reading is lost" {
+  with_station(() => {
+    for entry in all_entries { expect file("crew", entry) == "OK stored" }
+    simulate(() => {
+      send_sigterm()
+      start([])
+    })
+
+    expect ask("last", "HISTORY TS-1") == model.history(500, all_entries)
+  })
+}

@@ -1,0 +1,89 @@
+// Fills the built server to its limits over many connections, and checks its largest replies before
+// and after a restart. The test runner sets PROGRAM and PORT.
+import exec
+import net
+import settings
+import streams
+import tasks
+import time
+
+const station_count = 100_000
+const reading_count = 20_000
+const crew_count = 200
+
+type Client { socket: net.Conn, lines: streams.LineReader }
+
+fn Client.new(port: net.Port) -> Client {
+  Client { socket: net.connect("127.0.0.1", port), lines: streams.LineReader.new(1024) }
+}
+
+fn Client.expect_line(edit self, expected: Str) {
+  if not @socket.next_line(edit @lines) { panic("the server closed the connection") }
+  line = @lines.line().utf8_lossy()
+  if not line.starts_with(expected) { panic("got \"{line}\", and not \"{expected}\"") }
+}
+
+fn Client.check(edit self, request: Str, expected: Str) {
+  @socket.add("{request}\n")
+  @expect_line(expected)
+}
+
+// Returns a name of the greatest length.
+fn name(number: Int) -> Text { number.zero_pad(64) }
+
+fn date(day: Int) -> time.Date { time.Date.from_day_number(day) }
+
+fn start_server(port: net.Port) -> exec.Child {
+  program = Env.get("PROGRAM") else panic("PROGRAM isn't set")
+  command = exec.any_program(program, ["--listen", "127.0.0.1:{port}"])
+  :started(server) = exec.start(command, exec.Start { output: :pipe, error: :inherit })
+    else panic("the server didn't start")
+  if Exec.stream(server, :output)?.next() is none { panic("the server didn't start") }
+  server
+}
+
+// Every station fails once, and station 0 goes on failing every day.
+fn fill(port: net.Port) {
+  _ = tasks.map_index(crew_count, crew => {
+    var client = Client(port)
+    for station in crew..station_count by crew_count {
+      client.check("STATION {name(station)} {(station_count - station) * 1000}", "OK added")
+      client.check("FILE {name(station)} {date(0)} {name(crew)} ZINC 100000", "OK stored")
+    }
+  })
+
+  _ = tasks.map_index(crew_count, crew => {
+    var client = Client(port)
+    for day in crew + 1..reading_count by crew_count {
+      client.check("FILE {name(0)} {date(day)} {name(0)} ZINC 100000", "OK stored")
+    }
+  })
+}
+
+fn check_full(port: net.Port) {
+  var client = Client(port)
+  client.check("STATION EXTRA 0", "ERR too_many_stations")
+  client.check("FILE {name(0)} {date(0)} EXTRA CSE -900", "ERR too_many_readings")
+
+  client.check("HISTORY {name(0)}", "OK {reading_count} 100000000 deficient 0/2")
+  for day in 0..reading_count {
+    client.expect_line("{date(day)} {name(0)} ZINC 100000 98900 fail deficient 0/2")
+  }
+
+  client.check("DEFICIENT 0 100000000", "OK {station_count}")
+  for station in reverse 0..station_count {
+    client.expect_line("{name(station)} {(station_count - station) * 1000} ")
+  }
+}
+
+fn main() {
+  port = settings.port("PORT") else panic("PORT isn't set")
+  first = start_server(port)
+  fill(port)
+  check_full(port)
+  _ = exec.stop(first, :kill, 10s)
+
+  second = start_server(port)
+  check_full(port)
+  if exec.stop(second, :term, 60s) is not :exited(0) { panic("the server didn't stop cleanly") }
+}

@@ -74,6 +74,20 @@ pub fn Desk.file(
       and result.status == station.status
   }
 
+  // A crew's first reading for a date is always stored, if it could be real and there's room.
+  claim if (old @stations).get(name) is some(station)
+      and not station.history.has_filed(date, reading.crew)
+      and date <= today
+      and station.history.reading_count() < history.max_readings {
+    succeeds and result.filing is :stored
+  }
+
+  // Filing it again changes nothing, and no filing changes another station.
+  claim if (old @stations).get(name) is some(station)
+      and station.history.has_filed(date, reading.crew) {
+    @stations == old @stations and succeeds == station.history.holds(date, reading)
+  }
+
   claim if fails or result.filing is :duplicate { @stations == old @stations }
   claim every other: Name {
     other == name or @stations.get(other) == (old @stations).get(other)

@@ -1,6 +1,69 @@
 # Test Station Survey Desk
 
-A TCP server for the test stations along a pipeline. SPEC.md says what it's for.
+A TCP server where a pipeline's crews file their test station readings. It converts each reading to the copper sulfate reference, judges it against -850 mV, and marks the station compliant or deficient. A deficient station recovers only after two consecutive surveys pass with the same type of electrode. All of a station's readings from one date are one survey. NOTES.md has the open questions and the finer rules.
 
     stet build
     tmp/main --listen 127.0.0.1:7850 --data data
+
+The records are kept in the `--data` folder, which is created if it's missing. Once it has records, set `DATA_THERE=1`, so that a mistyped folder isn't taken for a new one. Stop the server with SIGTERM. After a crash, start and stop the same build once before you upgrade it. There's no sign-in or encryption, so keep it on a private network.
+
+## The protocol
+A request is one line of words, in upper or lower case, that ends with a newline. Replies come in the order of the requests. Here `>` marks what the client sends:
+
+    > STATION TS-14 12500
+    OK added
+    > FILE TS-14 2026-03-02 NORTH CSE -790
+    OK stored -790 fail deficient 0/2
+    > FILE TS-14 2026-04-06 NORTH ZINC 180
+    OK stored -920 pass deficient 1/2 ZINC
+    > FILE TS-14 2026-04-06 NORTH ZINC 180
+    OK duplicate -920 pass deficient 1/2 ZINC
+    > DEFICIENT 10000 20000
+    OK 1
+    TS-14 12500 2026-04-06 deficient 1/2 ZINC
+    > FILE TS-14 2026-05-04 SOUTH ZINC 175
+    OK stored -925 pass compliant
+    > HISTORY TS-14
+    OK 3 12500 compliant
+    2026-03-02 NORTH CSE -790 -790 fail deficient 0/2
+    2026-04-06 NORTH ZINC 180 -920 pass deficient 1/2 ZINC
+    2026-05-04 SOUTH ZINC 175 -925 pass compliant
+
+| Request | What it does | Reply |
+|-|-|-|
+| `STATION name meters` | Registers a station at a distance along the route, or corrects that distance | `OK added`, `OK moved` or `OK unchanged` |
+| `FILE station date crew electrode millivolts` | Files a reading | `OK stored` or `OK duplicate`, then the converted potential, `pass` or `fail`, and the station's status |
+| `DEFICIENT meters meters` | Lists the deficient stations in a segment, both ends included, along the route | `OK n`, then n lines of name, meters, latest survey date and status |
+| `HISTORY station` | Lists a station's readings, by date and then crew | `OK n meters status`, then n lines of date, crew, electrode, potential, converted potential, `pass` or `fail`, and the status after that survey |
+
+- A status is `unsurveyed`, `compliant`, `deficient 0/2`, or `deficient 1/2 TYPE` when one more pass with that type of electrode will do.
+- An electrode is `CSE` (copper sulfate), `SCE` (saturated calomel, offset -70 mV), `SSC` (silver chloride in seawater, -50 mV) or `ZINC` (-1100 mV).
+- A name has 1 to 64 letters, digits and `-_.+/`. Meters are whole, from 0 to 100,000,000, and millivolts are whole, from -100,000 to 100,000.
+- A connection is closed after a minute of silence.
+
+`OK` means that the change is on disk. After `ERR try_again` or no reply it may or may not be, so send the request again. Any other error changes nothing:
+
+| `ERR …` | Why |
+|-|-|
+| `bad_request` | The line isn't one of the four requests, or is over 1,024 bytes. The connection is then closed |
+| `bad_station`, `bad_position`, `bad_date`, `bad_crew`, `bad_electrode`, `bad_potential` | That value isn't valid |
+| `unknown_station` | The station hasn't been registered |
+| `future_date` | That date hasn't begun yet, anywhere |
+| `conflict electrode millivolts` | The crew has already filed these other values for that station and date, and they stay |
+| `too_many_stations`, `too_many_readings` | There's room for 100,000 stations, with 20,000 readings each |
+| `no_room` | The server's disk or memory is full |
+
+## What's proved
+- A reading passes exactly when it's at or below its electrode's limit: CSE -850, SCE -780, SSC -800 or ZINC +250 mV.
+- A station is deficient from a failed survey until two consecutive surveys pass with one type of electrode, and at no other time. So it's deficient if either of its last two surveys failed.
+- A station's surveys are in order of date, however they arrived, and its status is always the one that they give.
+- A station holds at most one reading for a crew and a date. The first is stored, unless its date is later than the one that the server takes for today, or the station is full. Filing again changes nothing.
+- Neither registering a station nor filing removes or changes a stored reading.
+- The search of a segment finds every deficient station in it, and no other.
+
+## What's only tested
+- Reading requests, working out today's date, and writing replies, including the order of a listing, the `0/2` or `1/2`, and the statuses on a history's lines. Generated filings are compared with a plain model of the rules.
+- That confirmed readings survive a restart. Simulations of crews that file at once add crashes, power failures and disk faults, and check at every step that the history an engineer has seen follows the rules.
+- The built server at its limits, of 100,000 stations and a history of 20,000 readings.
+
+All records are held in memory. A million readings took about 200 MB, and the server paused for about a third of a second at each snapshot of them.

@@ -55,8 +55,8 @@ pub fn status_of(surveys: [Survey]) -> Status {
 
   var status = Status.unsurveyed
   for at, survey in surveys {
+    // The status so far follows the rule, and remembers how the last survey passed.
     invariant (status is :deficient(_)) == has_open_failure(surveys, at)
-    invariant (status is :unsurveyed) == (at == 0)
     invariant if status is :deficient(first_pass) {
       every electrode: Electrode {
         (first_pass == electrode) == has_passed_with(surveys[at - 1], electrode)

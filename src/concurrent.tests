@@ -124,12 +124,14 @@ test "whatever fails, a confirmed reading is kept, and filing again completes th
 
 test "whatever fails as a shutdown takes its snapshot, no reading is lost" {
   with_station(() => {
-    for entry in all_entries { expect file("crew", entry) == "OK stored" }
+    // A second crew's failure shares its date with a pass.
+    entries = all_entries + [Entry { day: 4, crew: "BO", electrode: "CSE", potential: -849 }]
+    for entry in entries { expect file("crew", entry) == "OK stored" }
     simulate(() => {
       send_sigterm()
       start([])
     })
 
-    expect ask("last", "HISTORY TS-1") == model.history(500, all_entries)
+    expect ask("last", "HISTORY TS-1") == model.history(500, entries)
   })
 }

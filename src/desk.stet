@@ -118,3 +118,27 @@ pub Desk is state_machine.InRows {
     @stations[row.name] = Station(row.position, row.history)
   }
 }
+
+// Saves a snapshot of a desk and loads it into a new one, as the engine does for a restart. Only
+// the proof needs this.
+pub fn reloaded(saved: Desk) -> Desk {
+  // **Snapshots.** Every station comes back with the same position, readings and status.
+  claim result.stations == saved.stations
+
+  var loaded = new()
+  spec var done = 0
+  saved.each_row(row => {
+    // The stations whose rows are done are back, in the same order.
+    invariant identical(loaded.stations.entry_list(), saved.stations.entry_list()[..done])
+
+    loaded.restore(row)
+    spec done += 1
+  })
+
+  loaded
+}
+
+// A row reads back from its bytes as it was written.
+pub proof fn row_reads_back(row: SavedStation) {
+  claim bytes.try_decode<SavedStation>(bytes.encode(row)) == row
+}

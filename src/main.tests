@@ -152,6 +152,41 @@ test "the readings and the count outlast a power failure and a shutdown" {
   })
 }
 
+test "every crew's reading of a day outlasts a restart, at every station" {
+  with_server(() => {
+    for request in [
+      "STATION TS-1 500",
+      "STATION NEW 0",
+      "STATION FAR 7",
+      "FILE TS-1 2027-01-01 CY SSC -900",
+      "FILE TS-1 2027-01-01 BO CSE -700",
+      "FILE TS-1 2027-01-01 ANN SCE -900",
+      "FILE FAR 0000-01-01 ANN ZINC 100000",
+      "FILE FAR 2027-03-01 ANN ZINC -100000",
+      "STATION FAR 100000000",
+    ] {
+      expect ask("before", request).starts_with("OK")
+    }
+
+    // A shutdown leaves a snapshot, and a power failure leaves the commands.
+    if each(true, false) { send_sigterm() } else { power_loss() }
+    start([])
+
+    expect ask("after", "HISTORY TS-1") == """
+      OK 3 500 deficient 0/2
+      2027-01-01 ANN SCE -900 -970 pass deficient 0/2
+      2027-01-01 BO CSE -700 -700 fail deficient 0/2
+      2027-01-01 CY SSC -900 -950 pass deficient 0/2
+      """
+    expect ask("after", "HISTORY FAR") == """
+      OK 2 100000000 deficient 1/2 ZINC
+      0000-01-01 ANN ZINC 100000 98900 fail deficient 0/2
+      2027-03-01 ANN ZINC -100000 -101100 pass deficient 1/2 ZINC
+      """
+    expect ask("after", "HISTORY NEW") == "OK 0 0 unsurveyed"
+  })
+}
+
 test "a reading that doesn't fit on the disk is refused, and can be filed later" {
   with_station(() => {
     set_disk_fault(:full)

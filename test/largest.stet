@@ -1,5 +1,5 @@
 // Fills the built server to its limits over many connections, and checks its largest replies before
-// and after a restart. The test runner sets PROGRAM and PORT.
+// and after each kind of restart. The test runner sets PROGRAM and PORT.
 import exec
 import net
 import settings
@@ -83,7 +83,10 @@ fn main() {
   check_full(port)
   _ = exec.stop(first, :kill, 10s)
 
-  second = start_server(port)
-  check_full(port)
-  if exec.stop(second, :term, 60s) is not :exited(0) { panic("the server didn't stop cleanly") }
+  // The first of these starts replays the log, and the second loads a snapshot of everything.
+  for _ in 0..2 {
+    server = start_server(port)
+    check_full(port)
+    if exec.stop(server, :term, 60s) is not :exited(0) { panic("the server didn't stop cleanly") }
+  }
 }

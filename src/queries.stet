@@ -11,6 +11,21 @@ pub type Report = history(Station?) | deficient(List<Finding>)
 pub data Finding { name: Name, position: Position, last_survey: time.Date, status: Status }
 
 pub fn look_up(state: Desk, query: Query) -> Report {
+  // A history is that of the station that was named, if there is one.
+  claim if query is :history(name) {
+    result is :history(found) and found == state.stations.get(name)
+  }
+
+  // **Segments.** A listing has each deficient station between the two ends that were asked about,
+  // once, and no other.
+  claim if query is :deficient(one_end, other_end) {
+    result is :deficient(findings)
+      and leaves_none_out(findings, state, one_end, other_end)
+      and every finding in findings { belongs(finding, state, one_end, other_end) }
+      and has_no_repeats(findings)
+      and is_along_route(findings)
+  }
+
   match query {
     :history(name) => :history(state.stations.get(name))
     :deficient(one_end, other_end) => :deficient(deficient_between(state, one_end, other_end))
@@ -22,24 +37,54 @@ spec fn needs_attention(station: Station, one_end: Position, other_end: Position
     and (one_end <= station.position <= other_end or other_end <= station.position <= one_end)
 }
 
+spec fn leaves_none_out(
+  findings: [Finding],
+  state: Desk,
+  one_end: Position,
+  other_end: Position,
+) -> Bool {
+  every name, station in state.stations {
+    if needs_attention(station, one_end, other_end) { findings.any(each => each.name == name) }
+  }
+}
+
+// The finding's station needs attention, and all that it says of that station is true.
+spec fn belongs(finding: Finding, state: Desk, one_end: Position, other_end: Position) -> Bool {
+  state.stations.get(finding.name) is some(station)
+    and needs_attention(station, one_end, other_end)
+    and finding.position == station.position
+    and finding.status == station.status
+    and station.history.surveys.last()?.date == finding.last_survey
+}
+
+spec fn has_no_repeats(findings: [Finding]) -> Bool {
+  every later in 0..findings.size {
+    every earlier in 0..later { findings[earlier].name != findings[later].name }
+  }
+}
+
+// Stations that share a position are in order of name.
+spec fn is_along_route(findings: [Finding]) -> Bool {
+  every i in 1..findings.size {
+    (findings[i - 1].position, findings[i - 1].name) <= (findings[i].position, findings[i].name)
+  }
+}
+
 // Lists the deficient stations in a segment, in their order along the route.
 fn deficient_between(state: Desk, one_end: Position, other_end: Position) -> List<Finding> {
-  // No deficient station is left out, and no other is listed.
-  claim every name, station in state.stations {
-    if needs_attention(station, one_end, other_end) { result.any(each => each.name == name) }
-  }
-
-  claim every finding in result {
-    state.stations.get(finding.name) is some(station)
-      and needs_attention(station, one_end, other_end)
-      and finding.position == station.position
-      and finding.status == station.status
-  }
+  claim leaves_none_out(result, state, one_end, other_end)
+  claim every finding in result { belongs(finding, state, one_end, other_end) }
+  claim has_no_repeats(result)
+  claim is_along_route(result)
 
   start = min(one_end, other_end)
   end = max(one_end, other_end)
   var findings = List<Finding>()
   for name, station in state.stations {
+    invariant every finding in findings { belongs(finding, state, one_end, other_end) }
+    invariant every finding in findings { not _rest.has(finding.name) }
+    invariant has_no_repeats(findings)
+
     if station.status is :deficient(_) and start <= station.position <= end {
       latest = station.history.surveys.last() else panic("only a survey makes a station deficient")
       findings.push(Finding {

@@ -3,6 +3,8 @@
 import server/scenarios {
   checkpoint, close, move_clock, power_loss, send_sigterm, set_disk_fault, start, wait, write_bytes,
 }
+import ./model
+import ./steps { Exchange, Step }
 
 with scenarios
 
@@ -251,5 +253,30 @@ test "a segment lists its deficient stations along the route, with both ends inc
     expect ask("engineer", "STATION B 5000") == "OK moved"
     expect ask("engineer", "DEFICIENT 100 100") == "OK 0"
     expect ask("engineer", "DEFICIENT 5000 5000") == "OK 1\nB 5000 2027-01-01 deficient 0/2"
+  })
+}
+
+type Action = request(Step) | shutdown | power_failure
+type Actions = List<Action> where it.size <= 12
+
+fn check(connection: Str, exchange: Exchange) {
+  expect ask(connection, exchange.request) == exchange.reply.trim_end()
+}
+
+test "the server agrees with the model, wherever its restarts fall" (actions: Actions) {
+  with_server(() => {
+    var route = model.new_route()
+    for step in steps.first_steps { check("setup", steps.take_step(edit route, step)) }
+
+    for i, action in actions + [:shutdown] {
+      if action is :request(step) {
+        check("client-{i}", steps.take_step(edit route, step))
+        continue
+      }
+
+      if action is :shutdown { send_sigterm() } else { power_loss() }
+      start([])
+      for question in steps.overview(route) { check("client-{i}", question) }
+    }
   })
 }

@@ -65,3 +65,43 @@ pub fn file(edit entries: List<Entry>, entry: Entry) -> Text {
   entries.push(entry)
   "OK stored {entry.verdict()} {status(entries)}\n"
 }
+
+data Post { meters: Int, entries: List<Entry> = [] }
+
+// Every station, by name. Each method returns the reply to its request.
+pub type Route { posts: Map<Text, Post> = Map() }
+
+pub fn new_route() -> Route { Route {} }
+
+pub fn Route.place(edit self, name: Str, meters: Int) -> Text {
+  edit post = @posts.get(name) else {
+    @posts[name] = Post { meters }
+    return "OK added\n"
+  }
+
+  if replace(edit post.meters, meters) == meters { "OK unchanged\n" } else { "OK moved\n" }
+}
+
+pub fn Route.file(edit self, name: Str, entry: Entry) -> Text {
+  edit post = @posts.get(name) else return "ERR unknown_station\n"
+  file(edit post.entries, entry)
+}
+
+pub fn Route.history(self, name: Str) -> Text {
+  post = @posts.get(name) else return "ERR unknown_station\n"
+  history(post.meters, post.entries)
+}
+
+pub fn Route.deficient(self, one_end: Int, other_end: Int) -> Text {
+  var lines = List<(Int, Text)>()
+  for name, post in @posts {
+    is_inside = (post.meters - one_end) * (post.meters - other_end) <= 0
+    standing = status(post.entries)
+    latest = post.entries.map(each => each.day).max() else continue
+    if is_inside and standing.starts_with("deficient") {
+      lines.push((post.meters, "{name} {post.meters} 2027-01-{latest.zero_pad(2)} {standing}\n"))
+    }
+  }
+
+  "OK {lines.size}\n{lines.sorted().map(line => line.1).join("")}"
+}

@@ -1,8 +1,9 @@
 // These tests take request lines through the parser and the rules, with no network or disk.
 import ./commands
 import ./desk { Desk }
-import ./model { Entry }
+import ./model
 import ./queries
+import ./steps { Exchange, Meters, Sample, Site, Step, Upload }
 
 fn reply_to(edit state: Desk, line: [u8]) -> Text {
   now = time.Date { year: 2027, month: 3, day: 1 }.start_of_day()
@@ -16,51 +17,49 @@ fn reply_to(edit state: Desk, line: [u8]) -> Text {
   }
 }
 
-// There are few of each thing, so that filings often share a station, a date or a crew.
-type Day = Int where 1 <= it <= 6
-type Crew = ann | bo
-type Site = near | far
-
-table Sample | electrode: Str | potential: Int {
-  cse_pass   | "CSE"          | -850
-  cse_high   | "CSE"          | -1200
-  cse_fail   | "CSE"          | -849
-  sce_pass   | "SCE"          | -780
-  ssc_fail   | "SSC"          | -799
-  zinc_pass  | "ZINC"         | 250
+fn check(edit state: Desk, exchange: Exchange) {
+  expect reply_to(edit state, exchange.request) == exchange.reply
 }
 
-data Upload { site: Site, day: Day, crew: Crew, sample: Sample }
+fn check_steps(taken: [Step]) {
+  var state = desk.new(), route = model.new_route()
+  for step in steps.first_steps + taken {
+    check(edit state, steps.take_step(edit route, step))
+    for question in steps.overview(route) { check(edit state, question) }
+  }
+}
 
 test "every reply agrees with the model" (uploads: List<Upload>) {
-  var state = desk.new(), filed: List<List<Entry>> = [[], []]
-  for site in Site.all {
-    expect reply_to(edit state, "STATION {site.name} {Int(site)}") == "OK added\n"
+  check_steps(uploads.map(upload => Step.file(upload)))
+}
+
+test "every reply agrees with the model while stations are added and moved" (taken: List<Step>) {
+  check_steps(taken)
+}
+
+test "any segment's listing agrees with the model" (
+  positions: [Meters; 3],
+  samples: [Sample; 3],
+  ends: [Meters; 2],
+) {
+  var state = desk.new(), route = model.new_route(), marks = copy ends[..]
+  for i, site in Site.all {
+    check(edit state, steps.take_step(edit route, :place(site, positions[i])))
+    check(edit state, steps.take_step(edit route, :file(Upload {
+      site,
+      day: 1,
+      crew: :ann,
+      sample: samples[i],
+    })))
+
+    // A segment may end at a station, or a meter to either side of it.
+    for offset in -1..=1 {
+      if Meters.of(positions[i] + offset) is some(mark) { marks.push(mark) }
+    }
   }
 
-  for Upload { site, day, crew, sample } in uploads {
-    entry = Entry {
-      day,
-      crew: crew.name.upper_ascii(),
-      electrode: sample.electrode,
-      potential: sample.potential,
-    }
-
-    expect reply_to(edit state, "FILE {site.name} {entry.words()}")
-      == model.file(edit filed[Int(site)], entry)
-
-    var findings = List<Text>()
-    for position, entries in filed {
-      name = Site.all[position].name.upper_ascii()
-      expect reply_to(edit state, "HISTORY {name}") == model.history(position, entries)
-
-      status = model.status(entries)
-      if status.starts_with("deficient") and entries.map(each => each.day).max() is some(latest) {
-        findings.push("{name} {position} 2027-01-0{latest} {status}\n")
-      }
-    }
-
-    expect reply_to(edit state, "DEFICIENT 0 1") == "OK {findings.size}\n{findings.join("")}"
+  for one_end in marks {
+    for other_end in marks { check(edit state, steps.segment(route, one_end, other_end)) }
   }
 }
 

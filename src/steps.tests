@@ -1,0 +1,68 @@
+// Generated requests, and a check of their replies against the model.
+import ./model { Entry, Route }
+
+const route_end = 100_000_000
+
+// There are few of each thing, so that filings often share a station, a date or a crew.
+pub type Day = Int where 1 <= it <= 6
+pub type Crew = ann | bo
+pub type Site = near | far | spare
+pub type Meters = Int where 0 <= it <= route_end
+
+pub table Sample | electrode: Str | potential: Int {
+  cse_pass       | "CSE"          | -850
+  cse_high       | "CSE"          | -1200
+  cse_fail       | "CSE"          | -849
+  sce_pass       | "SCE"          | -780
+  ssc_fail       | "SSC"          | -799
+  zinc_pass      | "ZINC"         | 250
+}
+
+pub data Upload { site: Site, day: Day, crew: Crew, sample: Sample }
+
+pub type Step = place(Site, Meters) | file(Upload)
+
+// A request, and the reply that the model gives it.
+pub data Exchange { request: Text, reply: Text }
+
+// These leave one site unregistered.
+pub const first_steps: List<Step> = [:place(:near, 0), :place(:far, 1)]
+
+pub fn take_step(edit route: Route, step: Step) -> Exchange {
+  match step {
+    :place(site, meters) => Exchange {
+      request: "STATION {site.name} {meters}",
+      reply: route.place(site.name.upper_ascii(), meters),
+    }
+    :file(Upload { site, day, crew, sample }) => {
+      entry = Entry {
+        day,
+        crew: crew.name.upper_ascii(),
+        electrode: sample.electrode,
+        potential: sample.potential,
+      }
+
+      Exchange {
+        request: "FILE {site.name} {entry.words()}",
+        reply: route.file(site.name.upper_ascii(), entry),
+      }
+    }
+  }
+}
+
+pub fn segment(route: Route, one_end: Int, other_end: Int) -> Exchange {
+  Exchange {
+    request: "DEFICIENT {one_end} {other_end}",
+    reply: route.deficient(one_end, other_end),
+  }
+}
+
+// Asks for all that the desk knows.
+pub fn overview(route: Route) -> List<Exchange> {
+  histories = Site.all.map(site => Exchange {
+    request: "HISTORY {site.name}",
+    reply: route.history(site.name.upper_ascii()),
+  })
+
+  histories + [segment(route, 0, 1), segment(route, 0, route_end)]
+}

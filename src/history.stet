@@ -29,7 +29,27 @@ pub spec fn History.has_filed(self, date: time.Date, crew: Str) -> Bool {
   }
 }
 
-pub fn History.reading_count(self) -> Int { @surveys.sum(survey => survey.readings.size) }
+pub fn History.reading_count(self) -> Int {
+  // The limit is on readings, however they're grouped.
+  claim result == @surveys.flat_map(survey => survey.readings).size
+
+  @surveys.sum(survey => survey.readings.size)
+}
+
+pub spec fn History.is_true_refusal(
+  self,
+  reason: Refusal,
+  date: time.Date,
+  reading: Reading,
+  today: time.Date,
+) -> Bool {
+  match reason {
+    :conflict(stored) => @holds(date, stored) and stored.crew == reading.crew and stored != reading
+    :future_date => date > today
+    :too_many_readings => @reading_count() >= max_readings
+    else => false
+  }
+}
 
 pub type Filing = stored | duplicate
 
@@ -47,6 +67,9 @@ pub fn History.file(edit self, date: time.Date, reading: Reading, today: time.Da
   }
 
   claim if fails or result is :duplicate { identical(self, old self) }
+
+  // A refusal gives the true reason, and a conflict shows what that crew filed before.
+  claim if fails Refusal(reason) { (old self).is_true_refusal(reason, date, reading, today) }
 
   // It gains this reading and no other, and loses none.
   claim if succeeds {

@@ -20,7 +20,16 @@ pub data Reading { crew: Name, electrode: Electrode, potential: Millivolts }
 pub Reading is Bytes
 
 // Returns the potential against copper sulfate, in millivolts.
-pub fn Reading.converted(self) -> Int { @potential + @electrode.offset }
+pub fn Reading.converted(self) -> Int {
+  claim result == match @electrode {
+    :cse => @potential
+    :sce => @potential - 70
+    :ssc => @potential - 50
+    :zinc => @potential - 1100
+  }
+
+  @potential + @electrode.offset
+}
 
 pub fn Reading.passes(self) -> Bool {
   // This is the criterion as a crew knows it, for what each electrode's meter shows.
@@ -30,6 +39,9 @@ pub fn Reading.passes(self) -> Bool {
     :ssc => @potential <= -800
     :zinc => @potential <= 250
   }
+
+  // The verdict agrees with the converted potential that's shown beside it.
+  claim result == (@converted() <= -850)
 
   @converted() <= criterion
 }

@@ -19,7 +19,64 @@ pub Command is Bytes
 
 pub type Answer = placed(Placement) | filed(Receipt)
 
+spec fn files(command: Command, name: Name, date: time.Date, reading: Reading) -> Bool {
+  command is :file(station, day, filed, _) and station == name and day == date and filed == reading
+}
+
 pub fn execute(edit state: Desk, command: Command) -> Answer {
+  // These three cover every command, including any that's added later.
+  claim if fails { state.stations == old state.stations }
+
+  // **Readings.** The desk loses none, and gains only the one that it confirms.
+  claim every name: Name {
+    every date: time.Date {
+      every reading: Reading {
+        state.holds(name, date, reading)
+          == ((old state).holds(name, date, reading)
+            or (succeeds and files(command, name, date, reading)))
+      }
+    }
+  }
+
+  // **Positions.** A station is only added or moved by a request to place that station.
+  claim every name: Name {
+    state.position_of(name)
+      == if succeeds and command is :place(placed, position) and placed == name {
+        position
+      } else {
+        (old state).position_of(name)
+      }
+  }
+
+  // A station is always placed if there's room, and the answer says what became of it.
+  claim if command is :place(name, position) {
+    if (old state).stations.has(name) or (old state).stations.size < desk.max_stations {
+      succeeds and result == :placed((old state).placement_for(name, position))
+    } else {
+      fails Refusal.too_many_stations
+    }
+  }
+
+  // A reading is confirmed unless there's a reason to refuse it, and the refusal gives a true one.
+  claim if command is :file(name, date, reading, today) {
+    if (old state).stations.get(name) is some(station) {
+      succeeds == station.history.accepts(date, reading, today)
+        and if fails Refusal(reason) {
+          station.history.is_true_refusal(reason, date, reading, today)
+        }
+    } else {
+      fails Refusal.unknown_station
+    }
+  }
+
+  // The receipt has that reading, whether it was there already, and the station's status now.
+  claim if succeeds and command is :file(name, date, reading, _) {
+    result is :filed(receipt)
+      and receipt.reading == reading
+      and (receipt.filing is :duplicate) == (old state).holds(name, date, reading)
+      and receipt.status == state.stations[name].status
+  }
+
   match command {
     :place(name, position) => :placed(state.place(name, position))
     :file(name, date, reading, today) => :filed(state.file(name, date, reading, today))

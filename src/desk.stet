@@ -8,7 +8,7 @@ import ./readings { Reading }
 import ./refusal { Refusal }
 import ./surveys { Status, status_of }
 
-const max_stations = 100_000
+pub const max_stations = 100_000
 
 // A distance along the route, in meters from its start.
 pub type Position = Int where 0 <= it <= 100_000_000
@@ -40,12 +40,50 @@ spec fn keeps_readings(was: Desk, now: Desk) -> Bool {
   }
 }
 
-pub fn new() -> Desk { Desk {} }
+pub spec fn Desk.holds(self, name: Name, date: time.Date, reading: Reading) -> Bool {
+  @stations.get(name) is some(station) and station.history.holds(date, reading)
+}
+
+// This is none for a station that isn't registered.
+pub spec fn Desk.position_of(self, name: Name) -> Position? { @stations.get(name)?.position }
+
+pub fn new() -> Desk {
+  claim result.stations.is_empty()
+
+  Desk {}
+}
 
 pub type Placement = added | moved | unchanged
 
+pub spec fn Desk.placement_for(self, name: Name, position: Position) -> Placement {
+  match @position_of(name) {
+    none => :added
+    some(known) => if known == position { :unchanged } else { :moved }
+  }
+}
+
 // Registers a station, or corrects its position.
 pub fn Desk.place(edit self, name: Name, position: Position) -> Placement {
+  // It's refused only if the station is new and the desk is full, and then nothing changes.
+  claim fails == (not (old @stations).has(name) and (old @stations).size >= max_stations)
+  claim if fails {
+    fails Refusal.too_many_stations and identical(self, old self)
+  }
+
+  claim if succeeds {
+    @position_of(name) == position and result == (old self).placement_for(name, position)
+  }
+
+  // A new station has no readings, a moved one keeps its own, and no other station changes.
+  claim if succeeds {
+    @stations[name].history.surveys
+      == if (old @stations).get(name) is some(station) { station.history.surveys } else { [] }
+  }
+
+  claim every other: Name {
+    other == name or @stations.get(other) == (old @stations).get(other)
+  }
+
   if edit @stations.get(name) is some(station) {
     if station.position == position { return :unchanged }
     station.position = position
@@ -92,6 +130,18 @@ pub fn Desk.file(
   claim every other: Name {
     other == name or @stations.get(other) == (old @stations).get(other)
   }
+
+  // The station gains this reading and no other, and stays where it is.
+  claim if succeeds {
+    every day: time.Date {
+      every other: Reading {
+        @holds(name, day, other)
+          == ((old self).holds(name, day, other) or (day == date and other == reading))
+      }
+    }
+  }
+
+  claim @position_of(name) == (old self).position_of(name)
 
   edit station = @stations.get(name) else fail Refusal.unknown_station
   filing = station.history.file(date, reading, today)

@@ -36,6 +36,13 @@ pub fn History.reading_count(self) -> Int {
   @surveys.sum(survey => survey.readings.size)
 }
 
+// A reading is confirmed if it's here already, or is its crew's first for a date that has begun and
+// there's room for it.
+pub spec fn History.accepts(self, date: time.Date, reading: Reading, today: time.Date) -> Bool {
+  @holds(date, reading)
+    or (not @has_filed(date, reading.crew) and date <= today and @reading_count() < max_readings)
+}
+
 pub spec fn History.is_true_refusal(
   self,
   reason: Refusal,

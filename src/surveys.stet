@@ -31,6 +31,15 @@ pub spec fn has_open_failure(surveys: [Survey], count: Int) -> Bool {
   }
 }
 
+// The status that the rules give a station after its first `count` surveys.
+pub spec fn status_by_rule(surveys: [Survey], count: Int) -> Status {
+  latest = surveys.get(count - 1) else return :unsurveyed
+  if not has_open_failure(surveys, count) { return :compliant }
+
+  electrode = latest.readings[0].electrode
+  if has_passed_with(latest, electrode) { :deficient(electrode) } else { :deficient(none) }
+}
+
 // Returns the status after one more survey.
 pub fn Status.after(self, survey: Survey) -> Status {
   if survey.readings.any(each => not each.passes()) { return :deficient(none) }
@@ -48,6 +57,9 @@ pub fn status_of(surveys: [Survey]) -> Status {
   claim (result is :deficient(_)) == has_open_failure(surveys, surveys.size)
   claim (result is :unsurveyed) == surveys.is_empty()
 
+  // **The count.** It's 1/2 just when the latest survey passed with one type, which it names.
+  claim result == status_by_rule(surveys, surveys.size)
+
   // A pipe that was just found unprotected is never shown as safe, nor after only one more survey.
   claim every at in max(surveys.size - 2, 0)..surveys.size {
     if has_failed(surveys[at]) { result is :deficient(_) }
@@ -55,16 +67,21 @@ pub fn status_of(surveys: [Survey]) -> Status {
 
   var status = Status.unsurveyed
   for at, survey in surveys {
-    // The status so far follows the rule, and remembers how the last survey passed.
-    invariant (status is :deficient(_)) == has_open_failure(surveys, at)
-    invariant if status is :deficient(first_pass) {
-      every electrode: Electrode {
-        (first_pass == electrode) == has_passed_with(surveys[at - 1], electrode)
-      }
-    }
+    // The status so far follows the rule.
+    invariant status == status_by_rule(surveys, at)
 
     status = status.after(survey)
   }
 
   status
+}
+
+// A crew is never sent out with the wrong electrode. At 1/2 the next survey clears the station just
+// when it passes with the type that's named, and at 0/2 no single survey does.
+pub proof fn count_foretells_recovery(surveys: [Survey], next: Int) {
+  require 0 <= next < surveys.size
+  claim if status_of(surveys[..next]) is :deficient(first_pass) {
+    (status_of(surveys[..next + 1]) is :compliant)
+      == (first_pass is some(named) and has_passed_with(surveys[next], named))
+  }
 }

@@ -7,6 +7,7 @@ import ./queries { Finding, Query, Report }
 import ./readings { Electrode, Millivolts, Reading }
 import ./refusal { Refusal }
 import ./surveys { Status }
+import ./wording
 
 // Crews date their surveys by local time, which is at most this far ahead of UTC.
 const max_zone_offset = 14h
@@ -52,6 +53,8 @@ fn parse_potential(word: Str) -> Millivolts {
 }
 
 pub fn format_answer(answer: Answer) -> Text {
+  claim if answer is :filed(receipt) { result == wording.receipt(receipt) }
+
   match answer {
     :placed(placement) => "OK {placement.name}\n"
     :filed(receipt) =>
@@ -60,6 +63,9 @@ pub fn format_answer(answer: Answer) -> Text {
 }
 
 pub fn format_report(report: Report) -> Text {
+  claim if report is :history(some(station)) { result == wording.history(station) }
+  claim if report is :deficient(findings) { result == wording.listing(findings) }
+
   match report {
     :history(some(station)) => format_history(station)
     :history(none) => format_refusal(:unknown_station)
@@ -69,12 +75,28 @@ pub fn format_report(report: Report) -> Text {
 
 // Each reading's line ends with the status that its survey left the station in.
 fn format_history(station: Station) -> Text {
+  claim result == wording.history(station)
+
   var reply =
     "OK {station.history.reading_count()} {station.position} {format_status(station.status)}\n"
   var status = Status.unsurveyed
-  for survey in station.history.surveys {
+  past = station.history.surveys
+  for at, survey in past {
+    // The surveys so far are written, and the status is the one that they give.
+    invariant status == surveys.status_by_rule(past, at)
+    invariant reply == wording.history_heading(station) + wording.survey_lines(past, at)
+
     status = status.after(survey)
-    for reading in survey.readings {
+
+    // This survey's lines get the status that includes it.
+    prove status == surveys.status_by_rule(past, at + 1)
+
+    spec earlier = reply
+    for i, reading in survey.readings {
+      invariant reply
+        == earlier
+          + survey.readings[..i].flat_map(each => wording.reading_line(survey.date, each, status))
+
       reply.add("{survey.date} {reading.crew} {format_measurement(reading)} ")
       reply.add("{format_verdict(reading)} {format_status(status)}\n")
     }
@@ -84,8 +106,13 @@ fn format_history(station: Station) -> Text {
 }
 
 fn format_findings(findings: [Finding]) -> Text {
+  claim result == wording.listing(findings)
+
   var reply = "OK {findings.size}\n"
-  for each in findings {
+  spec heading = reply
+  for at, each in findings {
+    invariant reply == heading + findings[..at].flat_map(wording.finding_line)
+
     reply.add("{each.name} {each.position} {each.last_survey} {format_status(each.status)}\n")
   }
 
@@ -93,6 +120,12 @@ fn format_findings(findings: [Finding]) -> Text {
 }
 
 pub fn format_refusal(reason: Refusal) -> Text {
+  // A refusal can't be taken for a confirmation.
+  claim result.starts_with("ERR ")
+  claim if reason is :conflict(stored) {
+    result == "ERR conflict " + wording.measurement(stored) + "\n"
+  }
+
   description = match reason {
     :bad_station => "bad_station"
     :bad_position => "bad_position"
@@ -113,15 +146,21 @@ pub fn format_refusal(reason: Refusal) -> Text {
 fn format_electrode(electrode: Electrode) -> Text { electrode.name.upper_ascii() }
 
 fn format_measurement(reading: Reading) -> Text {
+  claim result == wording.measurement(reading)
+
   "{format_electrode(reading.electrode)} {reading.potential}"
 }
 
 fn format_verdict(reading: Reading) -> Text {
+  claim result == wording.verdict(reading)
+
   verdict = if reading.passes() { "pass" } else { "fail" }
   "{reading.converted()} {verdict}"
 }
 
 fn format_status(status: Status) -> Text {
+  claim result == wording.status(status)
+
   match status {
     :unsurveyed => "unsurveyed"
     :compliant => "compliant"

@@ -10,7 +10,14 @@ fn is_name(text: Str) -> Bool {
     and text.bytes.all(c => c is 'A'..='Z' | '0'..='9' | '-' | '_' | '.' | '+' | '/')
 }
 
-pub fn parse(word: Str) -> Name? { Name.of(word.upper_ascii()) }
+pub fn parse(word: Str) -> Name? {
+  claim if result is some(name) { name == word.upper_ascii() }
+  claim every name: Name {
+    if word == name { result == name }
+  }
+
+  Name.of(word.upper_ascii())
+}
 
 expect parse("ts-12+50") == "TS-12+50"
 expect parse("a".repeat(64)) is not none

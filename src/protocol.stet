@@ -16,6 +16,16 @@ pub type Request = command(Command) | query(Query)
 
 // Returns none for a line that isn't a request, and fails if just one of its values is wrong.
 pub fn parse(line: [u8], now: Moment) -> Request? {
+  // A line is read as the request that it spells, and as no other.
+  spec words = line.utf8_lossy().upper_ascii().word_list()
+  claim every command: Command {
+    (succeeds and result == :command(command)) == wording.is_command(words, now, command)
+  }
+
+  claim every query: Query {
+    (succeeds and result == :query(query)) == wording.is_query(words, query)
+  }
+
   match line.utf8_lossy().upper_ascii().words().list() {
     ["STATION", name, position] => :command(:place(parse_station(name), parse_position(position)))
     ["FILE", name, date, crew, electrode, potential] => :command(
@@ -42,9 +52,17 @@ fn parse_position(word: Str) -> Position {
 fn parse_reading(crew: Str, electrode: Str, potential: Str) -> Reading {
   Reading {
     crew: names.parse(crew) else fail Refusal.bad_crew,
-    electrode: Electrode.from_name(electrode.lower_ascii()) else fail Refusal.bad_electrode,
+    electrode: parse_electrode(electrode),
     potential: parse_potential(potential),
   }
+}
+
+fn parse_electrode(word: Str) -> Electrode {
+  claim every used: Electrode {
+    if word == wording.electrode(used) { succeeds and result == used }
+  }
+
+  Electrode.from_name(word.lower_ascii()) else fail Refusal.bad_electrode
 }
 
 fn parse_potential(word: Str) -> Millivolts {

@@ -1,12 +1,13 @@
-// The replies as README.md words them, for the claims in protocol.stet. They share no code with the
-// functions that write the replies, so that one slip can't change both.
+// The requests and replies as README.md words them, for the claims in protocol.stet. They share no
+// code with the functions that read and write them, so that one slip can't change both.
 import time
+import ./commands { Command }
 import ./desk { Receipt, Station }
-import ./queries { Finding }
+import ./queries { Finding, Query }
 import ./readings { Electrode, Reading }
 import ./surveys { Status, Survey, status_by_rule }
 
-spec fn electrode(used: Electrode) -> [u8] {
+pub spec fn electrode(used: Electrode) -> [u8] {
   match used {
     :cse => "CSE"
     :sce => "SCE"
@@ -68,4 +69,28 @@ pub spec fn finding_line(finding: Finding) -> [u8] {
 
 pub spec fn listing(findings: [Finding]) -> [u8] {
   "OK " + signed_decimal(findings.size) + "\n" + findings.flat_map(finding_line)
+}
+
+// These words, in capitals, ask for this command if they arrive at `now`.
+pub spec fn is_command(words: [[u8]], now: Moment, command: Command) -> Bool {
+  match command {
+    :place(name, position) =>
+      words is ["STATION", station, meters] and station == name and parsed_int(meters) == position
+    :file(name, date, reading, today) => words is ["FILE", station, day, crew, used, millivolts]
+      and station == name
+      and time.parsed_date(day) == date
+      and crew == reading.crew
+      and used == electrode(reading.electrode)
+      and parsed_int(millivolts) == reading.potential
+      and today == time.date_of(now + 14h)
+  }
+}
+
+pub spec fn is_query(words: [[u8]], query: Query) -> Bool {
+  match query {
+    :history(name) => words is ["HISTORY", station] and station == name
+    :deficient(one_end, other_end) => words is ["DEFICIENT", from, to]
+      and parsed_int(from) == one_end
+      and parsed_int(to) == other_end
+  }
 }

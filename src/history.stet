@@ -116,3 +116,48 @@ fn History.find(self, date: time.Date, crew: Str) -> Reading? {
   survey = try @surveys.first_where(each => each.date == date)
   try survey.readings.first_where(each => each.crew == crew)
 }
+
+spec fn hold_the_same(a: History, b: History) -> Bool {
+  every date: time.Date {
+    every reading: Reading { a.holds(date, reading) == b.holds(date, reading) }
+  }
+}
+
+// Two histories that hold the same readings have the same surveys, and so give the same status,
+// whatever order those readings arrived in and however often.
+pub proof fn arrival_order_is_ignored(a: History, b: History) {
+  require hold_the_same(a, b)
+  claim a.surveys == b.surveys
+
+  prove every at in 0..a.surveys.size { b.surveys.has(a.surveys[at]) } by {
+    survey_is_in_both(a, b, at)
+  }
+
+  prove every at in 0..b.surveys.size { a.surveys.has(b.surveys[at]) } by {
+    survey_is_in_both(b, a, at)
+  }
+
+  same_members_sorted(a.surveys, b.surveys, (x, y) => x.date < y.date)
+}
+
+proof fn survey_is_in_both(a: History, b: History, at: Int) {
+  require hold_the_same(a, b), 0 <= at < a.surveys.size
+  claim b.surveys.has(a.surveys[at])
+
+  // No survey is empty, so the other history has one with this date.
+  ours = a.surveys[at]
+  prove a.holds(ours.date, ours.readings[0]) and b.holds(ours.date, ours.readings[0])
+  found = b.surveys.find_where(survey => survey.date == ours.date) else return
+
+  survey_has_its_day(a, at)
+  survey_has_its_day(b, found)
+  same_members_sorted(ours.readings, b.surveys[found].readings, (x, y) => x.crew < y.crew)
+}
+
+// A survey has all the readings of its date, since no other survey has that date.
+proof fn survey_has_its_day(past: History, at: Int) {
+  require 0 <= at < past.surveys.size
+  claim every reading: Reading {
+    past.holds(past.surveys[at].date, reading) == past.surveys[at].readings.has(reading)
+  }
+}

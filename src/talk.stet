@@ -3,8 +3,10 @@ import error
 import net
 import server/listener
 import server/state_machine
-import ./commands { Engine }
+import ./commands { Answer, Command, Engine }
+import ./desk { Desk }
 import ./protocol
+import ./queries { Query, Report }
 import ./refusal { Refusal }
 
 const max_line_size = 1024
@@ -28,6 +30,27 @@ pub fn handle_connection(edit connection: listener.Connection) {
 
 // Returns none for a line that isn't a request.
 fn respond(edit connection: listener.Connection, line: [u8]) -> Text? {
+  // The engine is asked just what the client asked.
+  claim before protocol.parse(asked, now) {
+    asked == line and last Clock.now returned time and time == now
+  }
+
+  claim before state_machine.execute<Desk, Command, Query, Answer>(_, command) {
+    last protocol.parse returned some(request) and request == :command(command)
+  }
+
+  claim before state_machine.look_up<Desk, Command, Query, Answer, Refusal, Report>(_, query) {
+    last protocol.parse returned some(request) and request == :query(query)
+  }
+
+  // Any reply but an error is the engine's own answer, which it gives once the change is on disk.
+  claim if succeeds and result is some(reply) and not reply.starts_with("ERR ") {
+    (last state_machine.execute<Desk, Command, Query, Answer> returned answer
+        and reply == protocol.format_answer(answer))
+      or (last state_machine.look_up<Desk, Command, Query, Answer, Refusal, Report> returned report
+        and reply == protocol.format_report(report))
+  }
+
   {
     match try protocol.parse(line, Clock.now()) {
       :command(command) => protocol.format_answer(state_machine.execute(Engine, command))

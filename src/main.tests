@@ -56,6 +56,46 @@ test "a line that isn't a request closes the connection, and later lines aren't 
   })
 }
 
+test "a line may have 1,024 bytes, and no more" {
+  with_server(() => {
+    expect ask("a", "STATION TS-1 5".pad_end(1025)) == "ERR bad_request"
+    expect ask("b", "STATION TS-1 5".pad_end(1024)) == "OK added"
+  })
+}
+
+test "requests that are sent together are run and answered in order" {
+  with_server(() => {
+    filing = "FILE TS-1 2027-01-01 ANN CSE -700"
+    expect ask(
+      "a",
+      [filing, "STATION TS-1 5", "DEFICIENT 0 5", filing, filing, "DEFICIENT 0 5"].join("\n"),
+    ) == """
+      ERR unknown_station
+      OK added
+      OK 0
+      OK stored -700 fail deficient 0/2
+      OK duplicate -700 fail deficient 0/2
+      OK 1
+      TS-1 5 2027-01-01 deficient 0/2
+      """
+  })
+}
+
+test "a connection is closed after a minute of silence" {
+  with_station(() => {
+    expect not write_bytes("setup", "", 55s).is_closed()
+    expect write_bytes("setup", "", 10s).is_closed()
+  })
+}
+
+test "with DATA_THERE, a folder that has no records isn't taken for a new one" {
+  scenarios.run(main, autostart: false, settings: ["--listen", "127.0.0.1:8090"], () => {
+    since = checkpoint()
+    start(["DATA_THERE=1"])
+    expect since.exit_codes() == [2]
+  })
+}
+
 test "a station outlasts a power failure and a shutdown" {
   with_server(() => {
     expect ask("a", "STATION TS-1 500") == "OK added"
@@ -197,6 +237,20 @@ test "a reading that doesn't fit on the disk is refused, and can be filed later"
     set_disk_fault(:ok)
     wait(10s)
     expect ask("a", "FILE TS-1 2027-01-01 ANN CSE -700") == "OK stored -700 fail deficient 0/2"
+  })
+}
+
+test "a reading that the disk fails to sync isn't confirmed, and filing it again stores it once" {
+  with_station(() => {
+    set_disk_fault(:error)
+    expect ask("a", "FILE TS-1 2027-01-01 ANN CSE -700") == "ERR try_again"
+    set_disk_fault(:ok)
+    wait(10s)
+    expect ask("b", "FILE TS-1 2027-01-01 ANN CSE -700").starts_with("OK")
+    power_loss()
+    start([])
+    expect ask("c", "HISTORY TS-1")
+      == "OK 1 500 deficient 0/2\n2027-01-01 ANN CSE -700 -700 fail deficient 0/2"
   })
 }
 

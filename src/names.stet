@@ -20,5 +20,6 @@ pub fn parse(word: Str) -> Name? {
 }
 
 expect parse("ts-12+50") == "TS-12+50"
+expect parse("az09-_.+/") == "AZ09-_.+/"
 expect parse("a".repeat(64)) is not none
 expect parse(each("", "a b", "é", "a\n", "a".repeat(65))) is none

@@ -17,6 +17,11 @@ pub type Command =
 
 pub Command is Bytes
 
+// A restart reads each command from the log as it was written.
+pub proof fn command_reads_back(command: Command) {
+  claim bytes.try_decode<Command>(bytes.encode(command)) == command
+}
+
 pub type Answer = placed(Placement) | filed(Receipt)
 
 spec fn files(command: Command, name: Name, date: time.Date, reading: Reading) -> Bool {
@@ -24,6 +29,10 @@ spec fn files(command: Command, name: Name, date: time.Date, reading: Reading) -
 }
 
 pub fn execute(edit state: Desk, command: Command) -> Answer {
+  // A panic here would end the server. The exception is a count of readings that overflows an Int,
+  // which would take more of them than memory can hold.
+  claim never panics except [prelude.Slice.sum]
+
   // These three cover every command, including any that's added later.
   claim if fails { state.stations == old state.stations }
 

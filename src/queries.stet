@@ -11,6 +11,9 @@ pub type Report = history(Station?) | deficient(List<Finding>)
 pub data Finding { name: Name, position: Position, last_survey: time.Date, status: Status }
 
 pub fn look_up(state: Desk, query: Query) -> Report {
+  // A panic here would end the server.
+  claim never panics
+
   // A history is that of the station that was named, if there is one.
   claim if query is :history(name) {
     result is :history(found) and found == state.stations.get(name)

@@ -129,10 +129,12 @@ pub proof fn arrival_order_is_ignored(a: History, b: History) {
   require hold_the_same(a, b)
   claim a.surveys == b.surveys
 
+  // Each has all of the other's surveys.
   prove every at in 0..a.surveys.size { b.surveys.has(a.surveys[at]) } by {
     survey_is_in_both(a, b, at)
   }
 
+  // The same holds the other way round, so as both are sorted by date, they're equal.
   prove every at in 0..b.surveys.size { a.surveys.has(b.surveys[at]) } by {
     survey_is_in_both(b, a, at)
   }

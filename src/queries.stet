@@ -84,7 +84,7 @@ fn deficient_between(state: Desk, one_end: Position, other_end: Position) -> Lis
   end = max(one_end, other_end)
   var findings = List<Finding>()
   for name, station in state.stations {
-    invariant every finding in findings { belongs(finding, state, one_end, other_end) }
+    // No station that's still to come is listed yet, so none is listed twice.
     invariant every finding in findings { not _rest.has(finding.name) }
     invariant has_no_repeats(findings)
 

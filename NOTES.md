@@ -15,10 +15,12 @@ SPEC.md leaves these open. Each has the answer that the program gives today.
 4. A reading that's filed again is stored once, and never counts as a second survey.
 5. A station's status depends on the survey dates, and not on the order in which readings arrive.
 6. A reading that the server has confirmed is never lost or changed, even by a crash.
-7. An engineer who asks about a segment gets every deficient station in it, and no other.
+7. An engineer who asks about a segment gets every deficient station in it, once, and no other.
+8. The desk holds no reading that wasn't filed, and only a `STATION` request changes a position.
 
 ## Other rules
 - A station that has never failed is compliant from its first survey.
 - A reading that arrives late takes its place by date, so it can change the status either way.
 - A date that hasn't begun anywhere on Earth (UTC+14) is refused, since passing surveys dated in the future would hide every real failure before them.
+- A segment's two ends may come in either order. Stations that share a position are listed by name.
 - There's no limit on how negative a passing reading may be, and a compliant status doesn't expire.

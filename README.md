@@ -54,16 +54,38 @@ A request is one line of words, in upper or lower case, that ends with a newline
 | `no_room` | The server's disk or memory is full |
 
 ## What's proved
-- A reading passes exactly when it's at or below its electrode's limit: CSE -850, SCE -780, SSC -800 or ZINC +250 mV.
+**The rules**
+- A reading is converted by its electrode's offset, and passes exactly when it's at or below that electrode's limit: CSE -850, SCE -780, SSC -800 or ZINC +250 mV.
 - A station is deficient from a failed survey until two consecutive surveys pass with one type of electrode, and at no other time. So it's deficient if either of its last two surveys failed.
-- A station's surveys are in order of date, however they arrived, and its status is always the one that they give.
-- A station holds at most one reading for a crew and a date. The first is stored, unless its date is later than the one that the server takes for today, or the station is full. Filing again changes nothing.
-- Neither registering a station nor filing removes or changes a stored reading.
-- The search of a segment finds every deficient station in it, and no other.
+- At `1/2 TYPE`, the next survey clears the station exactly when it passes with that type. At `0/2`, no single survey does.
+- A station's surveys are in order of date, and its status is always the one that they give. The same readings make the same history, in whatever order they arrived.
+
+**The records**
+- A station holds at most one reading for a crew and a date. The first is stored, unless its date hasn't begun or the station is full. Filing again changes nothing.
+- No command removes or changes a stored reading, and the desk gains only the reading that it confirms.
+- Only `STATION` adds or moves a station, and only the one that it names. It's refused only for a new station when the desk is full.
+- A command that the desk refuses changes nothing, and the reason that it gives is true.
+- Restoring a snapshot's rows gives back every station, with its position, readings and status. A row and a logged command each read back from their bytes as they were written.
+
+**Requests and replies**
+- A valid line is read as the request that it spells, and no other line is read as a request. The desk is asked just that, and today's date is the server clock's at UTC+14.
+- Any reply but an `ERR` is the desk's own answer to that request.
+- `DEFICIENT` lists every deficient station between the two ends, once, and no other. They're in order along the route, each with its true position, latest survey date and status.
+- `HISTORY` shows each of the named station's readings once, by date and then crew, with the status that its survey left.
+- A stored or duplicate reading's receipt, a history and a listing have exactly the text that's described above.
+- No command or query makes the desk panic, short of a count of readings that overflows 64 bits.
+
+The proofs go from a request's line to its reply's text, and assume that memory doesn't run out. They stop at the libraries: server/listener reads and sends the lines, and server/state_machine logs each command before it's answered, runs it on the desk, and writes and loads snapshots.
+
+## What's checked at run time
+- Each name, position and potential is checked against its limits as it's read, from a request or from disk.
+- A history that's loaded from a snapshot is checked to be in order, with no empty survey and no reading twice.
 
 ## What's only tested
-- Reading requests, working out today's date, and writing replies, including the order of a listing, the `0/2` or `1/2`, and the statuses on a history's lines. Generated filings are compared with a plain model of the rules.
-- That confirmed readings survive a restart. Simulations of crews that file at once add crashes, power failures and disk faults, and check at every step that the history an engineer has seen follows the rules.
-- The built server at its limits, of 100,000 stations and a history of 20,000 readings.
+- That main joins the listener, the engine and the desk as the proofs expect. Generated filings, moves and restarts go through the real main, and its replies are compared with a plain model of the rules.
+- That confirmed readings get to the disk and back. Simulations of crews that file at once add crashes, power failures and disk faults, and check at every step that the history an engineer has seen follows the rules.
+- Which `bad_…` error a wrong value gets, when `try_again` and `no_room` are sent, and the words of the errors and of a reply to `STATION`.
+- Connections: the order of replies, the limit on a line, and closing after a bad request or a minute of silence.
+- The built server at its limits, of 100,000 stations and a history of 20,000 readings, and its restart from a log and from a snapshot of that size.
 
 All records are held in memory. A million readings took about 200 MB, and the server paused for about a third of a second at each snapshot of them.

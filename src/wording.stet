@@ -1,5 +1,5 @@
-// The requests and replies as README.md words them, for the claims in protocol.stet. They share no
-// code with the functions that read and write them, so that one slip can't change both.
+// The requests and replies as README.md words them, for the claims in protocol.stet. Keep them
+// apart from the functions that read and write the text, so that one slip can't change both.
 import time
 import ./commands { Command }
 import ./desk { Receipt, Station }

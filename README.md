@@ -75,7 +75,7 @@ A request is one line of words, in upper or lower case, that ends with a newline
 - A stored or duplicate reading's receipt, a history and a listing have exactly the text that's described above.
 - No command or query makes the desk panic, short of a count of readings that overflows 64 bits.
 
-The proofs go from a request's line to its reply's text, and assume that memory doesn't run out. They stop at the libraries: server/listener reads and sends the lines, and server/state_machine logs each command before it's answered, runs it on the desk, and writes and loads snapshots.
+The proofs go from a request's line to its reply's text, and assume that memory doesn't run out. They leave out main and the loop that reads and sends a connection's lines. They also rely on server/state_machine to log each command before it's answered, to run it on the desk, and to write and load snapshots.
 
 ## What's checked at run time
 - Each name, position and potential is checked against its limits as it's read, from a request or from disk.
@@ -86,6 +86,6 @@ The proofs go from a request's line to its reply's text, and assume that memory 
 - That confirmed readings get to the disk and back. Simulations of crews that file at once add crashes, power failures and disk faults, and check at every step that the history an engineer has seen follows the rules.
 - Which `bad_…` error a wrong value gets, when `try_again` and `no_room` are sent, and the words of the errors and of a reply to `STATION`.
 - Connections: the order of replies, the limit on a line, and closing after a bad request or a minute of silence.
-- The built server at its limits, of 100,000 stations and a history of 20,000 readings, and its restart from a log and from a snapshot of that size.
+- The built server at its limits, of 100,000 stations and a history of 20,000 readings, and its restart at that size after a kill and after a clean stop.
 
 All records are held in memory. A million readings took about 200 MB, and the server paused for about a third of a second at each snapshot of them.

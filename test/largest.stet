@@ -3,44 +3,12 @@
 import exec
 import net
 import settings
-import streams
 import tasks
-import time
+import ./harness { Client, date, name, start_server, stop_cleanly }
 
 const station_count = 100_000
 const reading_count = 20_000
 const crew_count = 200
-
-type Client { socket: net.Conn, lines: streams.LineReader }
-
-fn Client.new(port: net.Port) -> Client {
-  Client { socket: net.connect("127.0.0.1", port), lines: streams.LineReader.new(1024) }
-}
-
-fn Client.expect_line(edit self, expected: Str) {
-  if not @socket.next_line(edit @lines) { panic("the server closed the connection") }
-  line = @lines.line().utf8_lossy()
-  if not line.starts_with(expected) { panic("got \"{line}\", and not \"{expected}\"") }
-}
-
-fn Client.check(edit self, request: Str, expected: Str) {
-  @socket.add("{request}\n")
-  @expect_line(expected)
-}
-
-// Returns a name of the greatest length.
-fn name(number: Int) -> Text { number.zero_pad(64) }
-
-fn date(day: Int) -> time.Date { time.Date.from_day_number(day) }
-
-fn start_server(port: net.Port) -> exec.Child {
-  program = Env.get("PROGRAM") else panic("PROGRAM isn't set")
-  command = exec.any_program(program, ["--listen", "127.0.0.1:{port}"])
-  :started(server) = exec.start(command, exec.Start { output: :pipe, error: :inherit })
-    else panic("the server didn't start")
-  if Exec.stream(server, :output)?.next() is none { panic("the server didn't start") }
-  server
-}
 
 // Every station fails once, and station 0 goes on failing every day.
 fn fill(port: net.Port) {
@@ -87,6 +55,6 @@ fn main() {
   for _ in 0..2 {
     server = start_server(port)
     check_full(port)
-    if exec.stop(server, :term, 60s) is not :exited(0) { panic("the server didn't stop cleanly") }
+    stop_cleanly(server)
   }
 }

@@ -1,0 +1,57 @@
+// Fills the built server's memory with readings, and checks that it still works. A scene can't do
+// that, since it has no memory limit. The test runner sets PORT.
+import exec
+import net
+import settings
+import tasks
+import ./harness { Client, date, name, start_server, stop_cleanly }
+
+const station_count = 5000
+const reading_count = 20_000
+const crew_count = 200
+
+fn start_small_server(port: net.Port) -> exec.Child {
+  start_server(port, [exec.EnvVar { name: "STET_MEMORY", value: "64M" }])
+}
+
+// Station 0 gets the longest history that there can be. The others then fail day after day, until
+// there's no room.
+fn fill(port: net.Port) {
+  _ = tasks.map_index(crew_count, crew => {
+    var client = Client(port)
+    for station in crew..station_count by crew_count {
+      client.check("STATION {name(station)} {station}", "OK added")
+    }
+  })
+
+  _ = tasks.map_index(crew_count, crew => {
+    var client = Client(port)
+    for day in crew..reading_count by crew_count {
+      client.check("FILE {name(0)} {date(day)} {name(0)} ZINC 100000", "OK stored")
+    }
+  })
+
+  _ = tasks.map_index(crew_count, crew => fail_until_full(port, crew))
+}
+
+fn fail_until_full(port: net.Port, crew: Int) {
+  var client = Client(port)
+  for day in 0..reading_count {
+    for station in crew + 1..station_count by crew_count {
+      reply = client.ask("FILE {name(station)} {date(day)} {name(crew)} ZINC 100000")
+      if reply == "ERR no_room" { return }
+      if not reply.starts_with("OK stored") { panic("a new reading got \"{reply}\"") }
+    }
+  }
+
+  panic("the memory never filled")
+}
+
+fn main() {
+  port = settings.port("PORT") else panic("PORT isn't set")
+  first = start_small_server(port)
+  fill(port)
+  stop_cleanly(first)
+
+  stop_cleanly(start_small_server(port))
+}

@@ -65,7 +65,7 @@ A request is one line of words, in upper or lower case, that ends with a newline
 - No command removes or changes a stored reading, and the desk gains only the reading that it confirms.
 - Only `STATION` adds or moves a station, and only the one that it names. It's refused only for a new station when the desk is full.
 - A command that the desk refuses changes nothing, and the reason that it gives is true.
-- Restoring a snapshot's rows gives back every station, with its position, readings and status. A row and a logged command each read back from their bytes as they were written.
+- A desk that's restored from a snapshot's rows has every station, with its position, readings and status. That the rows pass the checks below is only tested. A row and a logged command each read back from their bytes as they were written.
 
 **Requests and replies**
 - A valid line is read as the request that it spells, and no other line is read as a request. The desk is asked just that, and today's date is the server clock's at UTC+14.
@@ -79,7 +79,7 @@ The proofs go from a request's line to its reply's text, and assume that memory 
 
 ## What's checked at run time
 - Each name, position and potential is checked against its limits as it's read, from a request or from disk.
-- A history that's loaded from a snapshot is checked to be in order, with no empty survey and no reading twice.
+- A history that's loaded from a snapshot is checked to be in order, with no empty survey and no reading twice. A long one takes several rows, and its first is checked to come first.
 
 ## What's only tested
 - That main joins the listener, the engine and the desk as the proofs expect. Generated filings, moves and restarts go through the real main, and its replies are compared with a plain model of the rules.
@@ -87,5 +87,6 @@ The proofs go from a request's line to its reply's text, and assume that memory 
 - Which `bad_…` error a wrong value gets, when `try_again` and `no_room` are sent, and the words of the errors and of a reply to `STATION`.
 - Connections: the order of replies, the limit on a line, and closing after a bad request or a minute of silence.
 - The built server at its limits, of 100,000 stations and a history of 20,000 readings, and its restart at that size after a kill and after a clean stop.
+- That a snapshot's rows are small, and that the built server stops and starts with its memory full.
 
 All records are held in memory. A million readings took about 200 MB, and the server paused for about a third of a second at each snapshot of them.

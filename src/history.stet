@@ -95,15 +95,107 @@ pub fn History.file(edit self, date: time.Date, reading: Reading, today: time.Da
   if date > today { fail Refusal.future_date }
   if @reading_count() >= max_readings { fail Refusal.too_many_readings }
 
+  @insert(date, reading)
+  :stored
+}
+
+// Puts a crew's first reading for a date in its place.
+fn History.insert(edit self, date: time.Date, reading: Reading) {
+  claim every day: time.Date {
+    every other: Reading {
+      @holds(day, other) == ((old self).holds(day, other) or (day == date and other == reading))
+    }
+  }
+
   at = @surveys.partition_point(each => each.date < date)
   if at < @surveys.size and @surveys[at].date == date {
     edit taken = @surveys[at].readings
-    taken.insert(taken.partition_point(each => each.crew < reading.crew), reading)
+    place = taken.partition_point(each => each.crew < reading.crew)
+    if place < taken.size and taken[place].crew == reading.crew { panic("a reading came twice") }
+    taken.insert(place, reading)
   } else {
     @surveys.insert(at, Survey { date, readings: [reading] })
   }
+}
 
-  :stored
+spec fn is_among(surveys: [Survey], date: time.Date, reading: Reading) -> Bool {
+  any survey in surveys { survey.date == date and survey.readings.has(reading) }
+}
+
+pub spec fn any_holds(parts: [History], date: time.Date, reading: Reading) -> Bool {
+  any part in parts { part.holds(date, reading) }
+}
+
+// Returns the history in parts of at most `max_size` readings. There's always at least one.
+pub fn History.split(self, max_size: Int) -> List<History> {
+  claim result.size > 0
+  claim every date: time.Date {
+    every reading: Reading { @holds(date, reading) == any_holds(result, date, reading) }
+  }
+
+  var parts = List<History>(), part = new(), size = 0
+  for at, survey in @surveys {
+    // The parts have the readings that are done, and no others.
+    invariant every date: time.Date {
+      every each: Reading {
+        (any_holds(parts, date, each) or part.holds(date, each))
+          == is_among(@surveys[..at], date, each)
+      }
+    }
+
+    for i, reading in survey.readings {
+      invariant every date: time.Date {
+        every each: Reading {
+          (any_holds(parts, date, each) or part.holds(date, each))
+            == (is_among(@surveys[..at], date, each)
+              or (date == survey.date and survey.readings[..i].has(each)))
+        }
+      }
+
+      if size == max_size {
+        parts.push(replace(edit part, new()))
+        size = 0
+      }
+
+      part.insert(survey.date, reading)
+      size += 1
+    }
+  }
+
+  parts.push(part)
+  parts
+}
+
+// Adds another part of the history that this one was split from.
+pub fn History.join(edit self, part: History) {
+  claim every date: time.Date {
+    every reading: Reading {
+      @holds(date, reading) == ((old self).holds(date, reading) or part.holds(date, reading))
+    }
+  }
+
+  for at, survey in part.surveys {
+    // It has gained the readings that are done, and no others.
+    invariant every date: time.Date {
+      every each: Reading {
+        @holds(date, each)
+          == ((old self).holds(date, each) or is_among(part.surveys[..at], date, each))
+      }
+    }
+
+    for i, reading in survey.readings {
+      invariant every date: time.Date {
+        every each: Reading {
+          @holds(date, each)
+            == ((old self).holds(date, each)
+              or is_among(part.surveys[..at], date, each)
+              or (date == survey.date and survey.readings[..i].has(each)))
+        }
+      }
+
+      @insert(survey.date, reading)
+    }
+  }
 }
 
 // Returns what a crew has filed for a date.

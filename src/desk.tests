@@ -1,7 +1,13 @@
+import tasks
+
 type SurveyCount = Int where 0 <= it <= 400
 type CrewCount = Int where 1 <= it <= 400
 
 const today: time.Date = time.Date { year: 2027, month: 3, day: 1 }
+
+fn long_name(number: Int) -> Name {
+  Name.of(number.zero_pad(64)) else panic("digits make a name")
+}
 
 // Adds a station that's surveyed on many dates, and by many crews on one of them.
 fn add_station(edit state: Desk, name: Name, survey_count: SurveyCount, crew_count: CrewCount) {
@@ -9,8 +15,7 @@ fn add_station(edit state: Desk, name: Name, survey_count: SurveyCount, crew_cou
   for day in 0..survey_count {
     crews_that_day = if day == survey_count / 2 { crew_count } else { 1 }
     for number in 0..crews_that_day {
-      crew = names.parse(number.zero_pad(64)) else panic("digits make a name")
-      reading = Reading { crew, electrode: :cse, potential: -848 - day % 5 }
+      reading = Reading { crew: long_name(number), electrode: :cse, potential: -848 - day % 5 }
       _ = state.file(name, time.Date.from_day_number(day), reading, today)
     }
   }
@@ -30,4 +35,17 @@ test "a snapshot's rows are small, however long the histories that they bring ba
   })
 
   expect loaded.stations == saved.stations
+}
+
+// Otherwise a server whose memory was full would need more than it has to start again.
+test "a loaded desk takes little more memory than its records" {
+  (survey_count, crew_count) = each((201, 1), (1, 201))
+  var saved = new()
+  for number in 0..100 {
+    add_station(edit saved, long_name(number), survey_count, crew_count)
+  }
+
+  records_size = bytes.memory_size(saved) else panic("a desk can be measured")
+  limits = tasks.Limits { memory: records_size * 115 / 100 }
+  expect tasks.isolated(limits, () => reloaded(saved).stations.size) == 100
 }

@@ -196,6 +196,10 @@ pub fn History.join(edit self, part: History) {
       @insert(survey.date, reading)
     }
   }
+
+  // A restart mustn't need more memory than the running server had.
+  @surveys.shrink_to_fit()
+  for edit survey in @surveys { survey.readings.shrink_to_fit() }
 }
 
 // Returns what a crew has filed for a date.

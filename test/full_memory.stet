@@ -47,11 +47,24 @@ fn fail_until_full(port: net.Port, crew: Int) {
   panic("the memory never filled")
 }
 
+fn check_reports(port: net.Port) {
+  var client = Client(port)
+  client.check("HISTORY {name(1)}", "OK ")
+  client.expect_line("{date(0)} {name(0)} ZINC 100000 98900 fail deficient 0/2")
+
+  client = Client(port)
+  client.check("DEFICIENT 1 1", "OK 1")
+  client.expect_line("{name(1)} 1 ")
+}
+
 fn main() {
   port = settings.port("PORT") else panic("PORT isn't set")
   first = start_small_server(port)
   fill(port)
+  check_reports(port)
   stop_cleanly(first)
 
-  stop_cleanly(start_small_server(port))
+  second = start_small_server(port)
+  check_reports(port)
+  stop_cleanly(second)
 }

@@ -47,14 +47,29 @@ fn fail_until_full(port: net.Port, crew: Int) {
   panic("the memory never filled")
 }
 
+// A full server has about 1% of its memory to spare, and has to give any report that fits in that.
 fn check_reports(port: net.Port) {
   var client = Client(port)
-  client.check("HISTORY {name(1)}", "OK ")
-  client.expect_line("{date(0)} {name(0)} ZINC 100000 98900 fail deficient 0/2")
+  for last in 1..=1000 { check_listing(edit client, last) }
 
-  client = Client(port)
-  client.check("DEFICIENT 1 1", "OK 1")
-  client.expect_line("{name(1)} 1 ")
+  // A short report isn't held up by an engineer who is waiting for one that doesn't fit.
+  var waiting = Client(port)
+  waiting.send("HISTORY {name(0)}")
+  for station in 1..station_count { check_history(edit client, station) }
+}
+
+fn check_listing(edit client: Client, last: Int) {
+  client.check("DEFICIENT 1 {last}", "OK {last}")
+  for station in 1..=last { client.expect_line("{name(station)} {station} ") }
+}
+
+fn check_history(edit client: Client, station: Int) {
+  heading = client.ask("HISTORY {name(station)}")
+  ["OK", count, _, "deficient", "0/2"] = heading.words().list() else panic("got \"{heading}\"")
+  crew = (station - 1) % crew_count
+  for day in 0..(count.to_int() else panic("got \"{heading}\"")) {
+    client.expect_line("{date(day)} {name(crew)} ZINC 100000 98900 fail deficient 0/2")
+  }
 }
 
 fn main() {

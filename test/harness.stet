@@ -16,9 +16,11 @@ fn Client.next_line(edit self) -> Text {
   @lines.line().utf8_lossy()
 }
 
+pub fn Client.send(edit self, request: Str) { @socket.add("{request}\n") }
+
 // Returns the first line of the reply.
 pub fn Client.ask(edit self, request: Str) -> Text {
-  @socket.add("{request}\n")
+  @send(request)
   @next_line()
 }
 
@@ -28,7 +30,7 @@ pub fn Client.expect_line(edit self, expected: Str) {
 }
 
 pub fn Client.check(edit self, request: Str, expected: Str) {
-  @socket.add("{request}\n")
+  @send(request)
   @expect_line(expected)
 }
 

@@ -17,6 +17,7 @@ SPEC.md leaves these open. Each has the answer that the program gives today.
 6. A reading that the server has confirmed is never lost or changed, even by a crash.
 7. An engineer who asks about a segment gets every deficient station in it, once, and no other.
 8. The desk holds no reading that wasn't filed, and only a `STATION` request changes a position.
+9. A server whose records have filled its memory keeps running, stops and starts cleanly, and gives any report that fits in what's left.
 
 ## Other rules
 - A station that has never failed is compliant from its first survey.

@@ -73,6 +73,7 @@ A request is one line of words, in upper or lower case, that ends with a newline
 - `DEFICIENT` lists every deficient station between the two ends, once, and no other. They're in order along the route, each with its true position, latest survey date and status.
 - `HISTORY` shows each of the named station's readings once, by date and then crew, with the status that its survey left.
 - A stored or duplicate reading's receipt, a history and a listing have exactly the text that's described above.
+- The desk makes a report exactly when it has no more lines than were allowed for, and otherwise gives its true length.
 - No command or query makes the desk panic, short of a count of readings that overflows 64 bits.
 
 The proofs go from a request's line to its reply's text, and assume that memory doesn't run out. They leave out main and the loop that reads and sends a connection's lines. They also rely on server/state_machine to log each command before it's answered, to run it on the desk, and to write and load snapshots.
@@ -87,6 +88,6 @@ The proofs go from a request's line to its reply's text, and assume that memory 
 - Which `bad_…` error a wrong value gets, when `try_again` and `no_room` are sent, and the words of the errors and of a reply to `STATION`.
 - Connections: the order of replies, the limit on a line, and closing after a bad request or a minute of silence.
 - The built server at its limits, of 100,000 stations and a history of 20,000 readings, and its restart at that size after a kill and after a clean stop.
-- That a snapshot's rows are small, and that the built server stops and starts with its memory full.
+- That a snapshot's rows are small, and that the built server stops, starts and answers engineers with its memory full.
 
-All records are held in memory. A million readings took about 200 MB, and the server paused for about a third of a second at each snapshot of them.
+All records are held in memory. A million readings took about 200 MB, and the server paused for about a third of a second at each snapshot of them. `STET_MEMORY=2G` sets a limit, which is otherwise the container's or the machine's. At about three quarters of it, `STATION` and `FILE` get `ERR no_room`. Reports go on, but a long one may not fit: a full server with 64 MB lists about 1,000 stations at a time. Such a request waits for 30 s and gets `ERR try_again`, so ask for a shorter segment, or raise the limit.

@@ -5,11 +5,11 @@ import time
 import server/state_machine
 import ./desk { Desk, Placement, Position, Receipt }
 import ./names { Name }
-import ./queries { Query, Report }
+import ./queries { Inquiry, Outcome }
 import ./readings { Reading }
 import ./refusal { Refusal }
 
-pub shared port Engine = state_machine.Machine<Desk, Command, Query, Answer, Refusal, Report>
+pub shared port Engine = state_machine.Machine<Desk, Command, Inquiry, Answer, Refusal, Outcome>
 
 pub type Command =
   | place(name: Name, position: Position)

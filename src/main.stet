@@ -39,7 +39,7 @@ fn main() {
       folder,
       desk.new,
       execute: commands.execute,
-      look_up: queries.look_up,
+      look_up: queries.look_up_if_fits,
       serve: () => serve(options.listen),
     )
   }

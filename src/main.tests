@@ -1,9 +1,10 @@
 // These tests run the real main on a simulated network, disk and clock. It starts on 2027-03-01,
 // just after 09:00 UTC.
+import tasks
 import server/scenarios {
   checkpoint, close, move_clock, power_loss, send_sigterm, set_disk_fault, start, wait, write_bytes,
 }
-import ./model
+import ./model { Entry }
 import ./steps { Exchange, Step }
 
 with scenarios
@@ -307,6 +308,35 @@ test "a segment lists its deficient stations along the route, with both ends inc
     expect ask("engineer", "STATION B 5000") == "OK moved"
     expect ask("engineer", "DEFICIENT 100 100") == "OK 0"
     expect ask("engineer", "DEFICIENT 5000 5000") == "OK 1\nB 5000 2027-01-01 deficient 0/2"
+  })
+}
+
+// Past 120 lines, the server finds the memory for a report and then asks the engine again.
+test "a long report is whole, even if it grows while it's being asked for" {
+  with_station(() => {
+    entries = List.filled_by(140, i => Entry {
+      day: 1,
+      crew: i.zero_pad(3),
+      electrode: "CSE",
+      potential: -700,
+    })
+
+    filings = entries.map(entry => "FILE TS-1 {entry.words()}")
+    _ = ask("crew", filings[..119].join("\n"))
+    for count in 119..=121 {
+      expect ask("engineer", "HISTORY TS-1") == model.history(500, entries[..count]).trim_end()
+      _ = ask("crew", filings[count])
+    }
+
+    replies = simulate(
+      only: [],
+      () => tasks.map(
+        ["HISTORY TS-1", filings[122..].join("\n")],
+        request => ask("client-{request.size}", request),
+      ),
+    )
+    shown = replies[0].lines().size - 1
+    expect shown >= 122 and replies[0] == model.history(500, entries[..shown]).trim_end()
   })
 }
 

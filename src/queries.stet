@@ -10,6 +10,46 @@ pub type Report = history(Station?) | deficient(List<Finding>)
 
 pub data Finding { name: Name, position: Position, last_survey: time.Date, status: Status }
 
+// A query, and the number of lines that its caller has found the memory for.
+pub data Inquiry { query: Query, max_lines: Int }
+
+pub type Outcome = ready(Report) | too_long(line_count: Int)
+
+// Makes the report if it fits, and otherwise says how long it would be.
+pub fn look_up_if_fits(state: Desk, inquiry: Inquiry) -> Outcome {
+  // A panic here would end the server. See `commands.execute` for the exception.
+  claim never panics except [prelude.Slice.sum]
+
+  // A report is never longer than its caller has room for, and one that fits is never held back.
+  claim match result {
+    :ready(report) =>
+      report == look_up(state, inquiry.query) and lines_in(report) <= inquiry.max_lines
+    :too_long(count) =>
+      count == lines_in(look_up(state, inquiry.query)) and count > inquiry.max_lines
+  }
+
+  line_count = match inquiry.query {
+    :history(name) => state.stations.get(name)?.history.reading_count() else 0
+    :deficient(one_end, other_end) =>
+      state.stations.count((_, station) => is_listed(station, one_end, other_end))
+  }
+
+  if line_count > inquiry.max_lines {
+    :too_long(line_count)
+  } else {
+    :ready(look_up(state, inquiry.query))
+  }
+}
+
+// The number of lines that follow a report's first.
+spec fn lines_in(report: Report) -> Int {
+  match report {
+    :history(some(station)) => station.history.surveys.sum(survey => survey.readings.size)
+    :history(none) => 0
+    :deficient(findings) => findings.size
+  }
+}
+
 pub fn look_up(state: Desk, query: Query) -> Report {
   // A panic here would end the server.
   claim never panics
@@ -27,6 +67,8 @@ pub fn look_up(state: Desk, query: Query) -> Report {
       and every finding in findings { belongs(finding, state, one_end, other_end) }
       and has_no_repeats(findings)
       and is_along_route(findings)
+      and findings.size
+        == state.stations.count((_, each) => needs_attention(each, one_end, other_end))
   }
 
   match query {
@@ -73,22 +115,26 @@ spec fn is_along_route(findings: [Finding]) -> Bool {
   }
 }
 
+fn is_listed(station: Station, one_end: Position, other_end: Position) -> Bool {
+  station.status is :deficient(_)
+    and min(one_end, other_end) <= station.position <= max(one_end, other_end)
+}
+
 // Lists the deficient stations in a segment, in their order along the route.
 fn deficient_between(state: Desk, one_end: Position, other_end: Position) -> List<Finding> {
   claim leaves_none_out(result, state, one_end, other_end)
   claim every finding in result { belongs(finding, state, one_end, other_end) }
   claim has_no_repeats(result)
   claim is_along_route(result)
+  claim result.size == state.stations.count((_, each) => needs_attention(each, one_end, other_end))
 
-  start = min(one_end, other_end)
-  end = max(one_end, other_end)
   var findings = List<Finding>()
   for name, station in state.stations {
     // No station that's still to come is listed yet, so none is listed twice.
     invariant every finding in findings { not _rest.has(finding.name) }
     invariant has_no_repeats(findings)
 
-    if station.status is :deficient(_) and start <= station.position <= end {
+    if is_listed(station, one_end, other_end) {
       latest = station.history.surveys.last() else panic("only a survey makes a station deficient")
       findings.push(Finding {
         name,

@@ -6,13 +6,13 @@ import server/state_machine
 import ./commands { Answer, Command, Engine }
 import ./desk { Desk }
 import ./protocol
-import ./queries { Query, Report }
+import ./queries { Inquiry, Outcome, Query, Report }
 import ./refusal { Refusal }
 
 const max_line_size = 1024
 
-// A report's size isn't known until it's made, so each one waits until the largest would fit.
-const max_report_memory = 32 << 20
+// So few lines need under 64 KB, which the listener grants without a wait.
+const short_report_lines = 120
 
 pub const options: listener.Options = listener.Options { shutdown_timeout: 30s }
 
@@ -35,29 +35,27 @@ fn respond(edit connection: listener.Connection, line: [u8]) -> Text? {
     asked == line and last Clock.now returned time and time == now
   }
 
-  claim before state_machine.execute<Desk, Command, Query, Answer>(_, command) {
+  claim before state_machine.execute<Desk, Command, Inquiry, Answer>(_, command) {
     last protocol.parse returned some(request) and request == :command(command)
   }
 
-  claim before state_machine.look_up<Desk, Command, Query, Answer, Refusal, Report>(_, query) {
-    last protocol.parse returned some(request) and request == :query(query)
+  claim before state_machine.look_up<Desk, Command, Inquiry, Answer, Refusal, Outcome>(_, inquiry) {
+    last protocol.parse returned some(request) and request == :query(inquiry.query)
   }
 
   // Any reply but an error is the engine's own answer, which it gives once the change is on disk.
   claim if succeeds and result is some(reply) and not reply.starts_with("ERR ") {
-    (last state_machine.execute<Desk, Command, Query, Answer> returned answer
+    (last state_machine.execute<Desk, Command, Inquiry, Answer> returned answer
         and reply == protocol.format_answer(answer))
-      or (last state_machine.look_up<Desk, Command, Query, Answer, Refusal, Report> returned report
+      or (last state_machine.look_up<Desk, Command, Inquiry, Answer, Refusal, Outcome> returned outcome
+        and outcome is :ready(report)
         and reply == protocol.format_report(report))
   }
 
   {
     match try protocol.parse(line, Clock.now()) {
       :command(command) => protocol.format_answer(state_machine.execute(Engine, command))
-      :query(query) => {
-        connection.reserve_memory(max_report_memory)
-        protocol.format_report(state_machine.look_up(Engine, query))
-      }
+      :query(query) => protocol.format_report(fetch_report(edit connection, query))
     }
   } catch e {
     match e {
@@ -65,6 +63,24 @@ fn respond(edit connection: listener.Connection, line: [u8]) -> Text? {
       error.Error { status: 507, .. } => "ERR no_room\n"
       error.Error(_) => "ERR try_again\n"
       listener.EndReason(reason) => fail reason
+    }
+  }
+}
+
+// A report's copy of the records and its text take this much, as measured with the longest names.
+table memory_per_line(query: Query) -> Int {
+  :history(_)      => 512
+  :deficient(_, _) => 320
+}
+
+// Waits for as much memory as this report needs, which only the engine can tell.
+fn fetch_report(edit connection: listener.Connection, query: Query) -> Report {
+  var max_lines = short_report_lines
+  loop {
+    connection.reserve_memory(max_lines * memory_per_line(query))
+    match take state_machine.look_up(Engine, Inquiry { query, max_lines }) {
+      :ready(report) => return report
+      :too_long(line_count) => max_lines = line_count + line_count / 16  // It may grow meanwhile.
     }
   }
 }

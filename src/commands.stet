@@ -4,6 +4,7 @@ import bytes { Bytes }
 import time
 import server/state_machine
 import ./desk { Desk, Placement, Position, Receipt }
+import ./history { History }
 import ./names { Name }
 import ./queries { Inquiry, Outcome }
 import ./readings { Reading }
@@ -31,7 +32,7 @@ spec fn files(command: Command, name: Name, date: time.Date, reading: Reading) -
 pub fn execute(edit state: Desk, command: Command) -> Answer {
   // A panic here would end the server. The exception is a count of readings that overflows an Int,
   // which would take more of them than memory can hold.
-  claim never panics except [prelude.Slice.sum]
+  claim never panics except [History.reading_count]
 
   // These three cover every command, including any that's added later.
   claim if fails { state.stations == old state.stations }

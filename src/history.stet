@@ -32,8 +32,12 @@ pub spec fn History.has_filed(self, date: time.Date, crew: Str) -> Bool {
 pub fn History.reading_count(self) -> Int {
   // The limit is on readings, however they're grouped.
   claim result == @surveys.flat_map(survey => survey.readings).size
+  claim result == @surveys.sum(survey => survey.readings.size)
 
-  @surveys.sum(survey => survey.readings.size)
+  // This isn't a `sum`, so that claims can except its overflow without excepting every other sum's.
+  var count = 0
+  for survey in @surveys { count += survey.readings.size }
+  count
 }
 
 // A reading is confirmed if it's here already, or is its crew's first for a date that has begun and

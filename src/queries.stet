@@ -1,6 +1,7 @@
 // The questions that engineers ask. They only read the desk, so they aren't logged.
 import time
 import ./desk { Desk, Position, Station }
+import ./history { History }
 import ./names { Name }
 import ./surveys { Status }
 
@@ -18,7 +19,7 @@ pub type Outcome = ready(Report) | too_long(line_count: Int)
 // Makes the report if it fits, and otherwise says how long it would be.
 pub fn look_up_if_fits(state: Desk, inquiry: Inquiry) -> Outcome {
   // A panic here would end the server. See `commands.execute` for the exception.
-  claim never panics except [prelude.Slice.sum]
+  claim never panics except [History.reading_count]
 
   // A report is never longer than its caller has room for, and one that fits is never held back.
   claim match result {

@@ -26,6 +26,9 @@ pub fn parse(line: [u8], now: Moment) -> Request? {
     (succeeds and result == :query(query)) == wording.is_query(words, query)
   }
 
+  // A value is blamed only if it's wrong, by the limits in README.md.
+  claim if fails Refusal(reason) { wording.has_wrong_value(words, reason) }
+
   match line.utf8_lossy().upper_ascii().words().list() {
     ["STATION", name, position] => :command(:place(parse_station(name), parse_position(position)))
     ["FILE", name, date, crew, electrode, potential] => :command(
@@ -71,6 +74,7 @@ fn parse_potential(word: Str) -> Millivolts {
 }
 
 pub fn format_answer(answer: Answer) -> Text {
+  claim if answer is :placed(placement) { result == wording.placement(placement) }
   claim if answer is :filed(receipt) { result == wording.receipt(receipt) }
 
   match answer {
@@ -82,6 +86,7 @@ pub fn format_answer(answer: Answer) -> Text {
 
 pub fn format_report(report: Report) -> Text {
   claim if report is :history(some(station)) { result == wording.history(station) }
+  claim if report is :history(none) { result == wording.refusal(:unknown_station) }
   claim if report is :deficient(findings) { result == wording.listing(findings) }
 
   match report {
@@ -140,9 +145,7 @@ fn format_findings(findings: [Finding]) -> Text {
 pub fn format_refusal(reason: Refusal) -> Text {
   // A refusal can't be taken for a confirmation.
   claim result.starts_with("ERR ")
-  claim if reason is :conflict(stored) {
-    result == "ERR conflict " + wording.measurement(stored) + "\n"
-  }
+  claim result == wording.refusal(reason)
 
   description = match reason {
     :bad_station => "bad_station"

@@ -2,9 +2,10 @@
 // apart from the functions that read and write the text, so that one slip can't change both.
 import time
 import ./commands { Command }
-import ./desk { Receipt, Station }
+import ./desk { Placement, Position, Receipt, Station }
 import ./queries { Finding, Query }
-import ./readings { Electrode, Reading }
+import ./readings { Electrode, Millivolts, Reading }
+import ./refusal { Refusal }
 import ./surveys { Status, Survey, status_by_rule }
 
 pub spec fn electrode(used: Electrode) -> [u8] {
@@ -31,6 +32,30 @@ pub spec fn measurement(reading: Reading) -> [u8] {
 
 pub spec fn verdict(reading: Reading) -> [u8] {
   signed_decimal(reading.converted()) + if reading.passes() { " pass" } else { " fail" }
+}
+
+pub spec fn placement(given: Placement) -> [u8] {
+  match given {
+    :added => "OK added\n"
+    :moved => "OK moved\n"
+    :unchanged => "OK unchanged\n"
+  }
+}
+
+pub spec fn refusal(reason: Refusal) -> [u8] {
+  match reason {
+    :bad_station => "ERR bad_station\n"
+    :bad_position => "ERR bad_position\n"
+    :bad_date => "ERR bad_date\n"
+    :bad_crew => "ERR bad_crew\n"
+    :bad_electrode => "ERR bad_electrode\n"
+    :bad_potential => "ERR bad_potential\n"
+    :unknown_station => "ERR unknown_station\n"
+    :too_many_stations => "ERR too_many_stations\n"
+    :too_many_readings => "ERR too_many_readings\n"
+    :future_date => "ERR future_date\n"
+    :conflict(stored) => "ERR conflict " + measurement(stored) + "\n"
+  }
 }
 
 pub spec fn receipt(given: Receipt) -> [u8] {
@@ -92,5 +117,31 @@ pub spec fn is_query(words: [[u8]], query: Query) -> Bool {
     :deficient(one_end, other_end) => words is ["DEFICIENT", from, to]
       and parsed_int(from) == one_end
       and parsed_int(to) == other_end
+  }
+}
+
+spec fn is_name(word: [u8]) -> Bool {
+  1 <= word.size <= 64
+    and every c in word { c is 'A'..='Z' | '0'..='9' | '-' | '_' | '.' | '+' | '/' }
+}
+
+spec fn is_between(word: [u8], least: Int, most: Int) -> Bool {
+  parsed_int(word) is some(number) and least <= number <= most
+}
+
+// These words, in capitals, are a request in which the value that `reason` blames isn't valid.
+pub spec fn has_wrong_value(words: [[u8]], reason: Refusal) -> Bool {
+  match reason {
+    :bad_station => words is ["STATION" | "FILE" | "HISTORY", station, ..] and not is_name(station)
+    :bad_position => (words is ["STATION", _, meters] and not is_between(meters, 0, 100_000_000))
+      or (words is ["DEFICIENT", from, to]
+        and not (is_between(from, 0, 100_000_000) and is_between(to, 0, 100_000_000)))
+    :bad_date => words is ["FILE", _, day, _, _, _] and time.parsed_date(day) is none
+    :bad_crew => words is ["FILE", _, _, crew, _, _] and not is_name(crew)
+    :bad_electrode => words is ["FILE", _, _, _, used, _]
+      and every each: Electrode { used != electrode(each) }
+    :bad_potential =>
+      words is ["FILE", _, _, _, _, millivolts] and not is_between(millivolts, -100_000, 100_000)
+    else => false
   }
 }

@@ -70,14 +70,15 @@ A request is one line of words, in upper or lower case, that ends with a newline
 **Requests and replies**
 - A valid line is read as the request that it spells, and no other line is read as a request. The desk is asked just that, and today's date is the server clock's at UTC+14.
 - A `bad_…` error about a value is given only if that value is outside the limits above.
-- Any reply but an `ERR` is the desk's own answer to that request.
+- Any reply but an `ERR` is the desk's own answer to that request. A valid command goes to the engine once, and its answer or refusal is passed on. Of the engine's own errors, a command gets `no_room` only for the one that means that nothing changed.
+- A connection's lines are run in order, and each one's whole reply is sent before the next is run. None is run after a `bad_request`.
 - `DEFICIENT` lists every deficient station between the two ends, once, and no other. They're in order along the route, each with its true position, latest survey date and status.
 - `HISTORY` shows each of the named station's readings once, by date and then crew, with the status that its survey left.
 - The desk's answers, reports and refusals have exactly the text that's described above.
 - The desk makes a report exactly when it has no more lines than were allowed for, and otherwise gives its true length.
 - No command or query makes the desk panic, short of a count of readings that overflows 64 bits.
 
-The proofs go from a request's line to its reply's text, and assume that memory doesn't run out. They leave out main and the loop that reads and sends a connection's lines. They also rely on server/state_machine to log each command before it's answered, to run it on the desk, and to write and load snapshots.
+The proofs go from a line that the listener has read to the reply that it's given to send, and assume that memory doesn't run out. They leave out main, and what a client is told as the listener ends its connection. They also rely on server/state_machine to log each command before it's answered, to run it on the desk, and to write and load snapshots.
 
 ## What's checked at run time
 - Each name, position and potential is checked against its limits as it's read, from a request or from disk.
@@ -86,8 +87,8 @@ The proofs go from a request's line to its reply's text, and assume that memory 
 ## What's only tested
 - That main joins the listener, the engine and the desk as the proofs expect. Generated filings, moves and restarts go through the real main, and its replies are compared with a plain model of the rules.
 - That confirmed readings get to the disk and back. Simulations of crews that file at once add crashes, power failures and disk faults, and check at every step that the history an engineer has seen follows the rules.
-- That a value outside the limits above gets a `bad_…` error, and when `try_again` and `no_room` are sent.
-- Connections: the order of replies, the limit on a line, and closing after a bad request or a minute of silence.
+- That a value outside the limits above gets a `bad_…` error, and that a full or failing disk gives `no_room` or `try_again`.
+- Connections: the limit on a line, and closing after a bad request or a minute of silence.
 - The built server at its limits, of 100,000 stations and a history of 20,000 readings, and its restart at that size after a kill and after a clean stop.
 - That a snapshot's rows are small, and that the built server stops, starts and answers engineers with its memory full.
 

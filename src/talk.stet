@@ -8,6 +8,7 @@ import ./desk { Desk }
 import ./protocol
 import ./queries { Inquiry, Outcome, Query, Report }
 import ./refusal { Refusal }
+import ./wording
 
 const max_line_size = 1024
 
@@ -17,7 +18,25 @@ const short_report_lines = 120
 pub const options: listener.Options = listener.Options { shutdown_timeout: 30s }
 
 pub fn handle_connection(edit connection: listener.Connection) {
+  // Each line is run as it was read, and only once the one before it has had its reply.
+  claim before respond(_, asked) {
+    last listener.Connection.read_line returned line
+      and asked == line
+      and listener.Connection.read_line.calls.size == listener.Connection.send.calls.size + 1
+      and respond.calls.size == listener.Connection.send.calls.size
+      and respond never returned none
+  }
+
+  // The client gets that line's whole reply.
+  claim before listener.Connection.send(_, sent) {
+    last respond returned reply and sent == (reply else "ERR bad_request\n")
+  }
+
   loop {
+    // Every line so far has been run and answered.
+    invariant listener.Connection.read_line.calls.size == listener.Connection.send.calls.size
+    invariant respond.calls.size == listener.Connection.send.calls.size
+
     connection.mark_idle()  // A shutdown doesn't wait for a connection that is between requests.
     line = connection.read_line(max_line_size)
 
@@ -52,9 +71,35 @@ fn respond(edit connection: listener.Connection, line: [u8]) -> Text? {
         and reply == protocol.format_report(report))
   }
 
+  // A command's answer or refusal is passed on, so an error never hides a change that was made.
+  claim every state_machine.execute<Desk, Command, Inquiry, Answer> returned answer {
+    succeeds and result == protocol.format_answer(answer)
+  }
+
+  claim every run_command failed problem {
+    succeeds and result is some(reply) and match problem {
+      Refusal(reason) => reply == wording.refusal(reason)
+      error.Error(trouble) => reply
+        == if trouble.status == 507 { "ERR no_room\n" } else { "ERR try_again\n" }
+    }
+  }
+
+  claim every protocol.parse failed reason {
+    succeeds and result is some(reply) and reply == wording.refusal(reason)
+  }
+
+  claim every fetch_report returned report { succeeds and result == protocol.format_report(report) }
+
+  // A valid request is never turned down untried, and no command is run twice.
+  claim after protocol.parse returned some(:command(_)) {
+    state_machine.execute<Desk, Command, Inquiry, Answer>.calls.size == 1
+  }
+
+  claim after protocol.parse returned some(:query(_)) { fetch_report called }
+
   {
     match try protocol.parse(line, Clock.now()) {
-      :command(command) => protocol.format_answer(state_machine.execute(Engine, command))
+      :command(command) => protocol.format_answer(run_command(command))
       :query(query) => protocol.format_report(fetch_report(edit connection, query))
     }
   } catch e {
@@ -67,6 +112,9 @@ fn respond(edit connection: listener.Connection, line: [u8]) -> Text? {
   }
 }
 
+// A claim can read this function's failure, and not that of the generic one that it calls.
+fn run_command(take command: Command) -> Answer { state_machine.execute(Engine, command) }
+
 // A report's copy of the records and its text take this much, as measured with the longest names.
 table memory_per_line(query: Query) -> Int {
   :history(_)      => 512
@@ -75,6 +123,12 @@ table memory_per_line(query: Query) -> Int {
 
 // Waits for as much memory as this report needs, which only the engine can tell.
 fn fetch_report(edit connection: listener.Connection, query: Query) -> Report {
+  // The engine never makes a report that there's no memory for.
+  claim before state_machine.look_up<Desk, Command, Inquiry, Answer, Refusal, Outcome>(_, inquiry) {
+    last listener.Connection.reserve_memory(_, size) returned _
+      and size >= inquiry.max_lines * memory_per_line(query)
+  }
+
   var max_lines = short_report_lines
   loop {
     connection.reserve_memory(max_lines * memory_per_line(query))

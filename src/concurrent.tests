@@ -9,27 +9,24 @@ import ./model { Entry }
 // What the clients have been told so far.
 shared port Witness = Told { confirm, confirmed, see, is_by_the_rules }
 
-type Told {
-  confirmed_entries: List<Entry> = [],
-  history: Text = "OK 0 500 unsurveyed\n",  // the latest that the engineer has seen
-  due: List<Entry> = [],                    // what had been confirmed when that was asked for
-}
+type Told { confirmed_entries: List<Entry> = [], has_kept_the_rules: Bool = true }
 
 fn Told.confirm(edit self, entry: Entry) { @confirmed_entries.push(entry) }
 
 fn Told.confirmed(self) -> List<Entry> { @confirmed_entries }
 
+// The history has to have no reading twice and to have lost none, and each status in it has to
+// follow the rule.
 fn Told.see(edit self, history: Str, confirmed_before: [Entry]) {
-  @history = history
-  @due = confirmed_before
-  @confirmed_entries += entries_in(history)  // To show a reading is to confirm it.
+  shown = entries_in(history)
+  if not confirmed_before.all(entry => shown.has(entry)) or history != model.history(500, shown) {
+    @has_kept_the_rules = false
+  }
+
+  @confirmed_entries += shown  // To show a reading is to confirm it.
 }
 
-// The history has no reading twice and has lost none, and each status in it follows the rule.
-fn Told.is_by_the_rules(self) -> Bool {
-  shown = entries_in(@history)
-  @due.all(entry => shown.has(entry)) and @history == model.history(500, shown)
-}
+fn Told.is_by_the_rules(self) -> Bool { @has_kept_the_rules }
 
 // Returns those of the crews' readings that a history shows, each of them once.
 fn entries_in(history: Str) -> List<Entry> {

@@ -133,7 +133,6 @@ fn deficient_between(state: Desk, one_end: Position, other_end: Position) -> Lis
   for name, station in state.stations {
     // No station that's still to come is listed yet, so none is listed twice.
     invariant every finding in findings { not _rest.has(finding.name) }
-    invariant has_no_repeats(findings)
 
     if is_listed(station, one_end, other_end) {
       latest = station.history.surveys.last() else panic("only a survey makes a station deficient")

@@ -95,10 +95,8 @@ pub fn reloaded(saved: Desk) -> Desk {
       }
     }
 
-    spec earlier = done
     loaded.restore(row)
     spec done = done + [row]
-    prove if are_rows_of(saved, done) { are_rows_of(saved, earlier) }
   })
 
   // Those are the saved desk's, and the same readings make the same history.

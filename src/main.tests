@@ -120,6 +120,15 @@ test "a shutdown doesn't wait for an idle client" {
   })
 }
 
+test "a shutdown doesn't take back a confirmation" {
+  with_station(() => {
+    expect ask("a", "FILE TS-1 2027-01-01 ANN CSE -700") == "OK stored -700 fail deficient 0/2"
+    send_sigterm()
+    rest = write_bytes("a", "", 1s)
+    expect rest.bytes().utf8_lossy() == "" and rest.is_closed()
+  })
+}
+
 test "a station fails, and recovers after two surveys with one type of electrode" {
   with_station(() => {
     expect ask("a", "FILE TS-1 2027-01-01 ANN CSE -850") == "OK stored -850 pass compliant"

@@ -2,7 +2,7 @@
 // and breaks its disk. An engineer keeps asking for the station's history meanwhile.
 import sim
 import tasks
-import server/scenarios { power_loss, send_sigterm, start, wait, write_bytes }
+import server/scenarios { power_loss, send_sigterm, set_disk_fault, start, wait, write_bytes }
 import ./main
 import ./model { Entry }
 
@@ -130,5 +130,28 @@ test "whatever fails as a shutdown takes its snapshot, no reading is lost" {
     })
 
     expect ask("last", "HISTORY TS-1") == model.history(500, entries)
+  })
+}
+
+test "however a connection is ended, its client gets just the replies to its requests, in order" {
+  with_station(() => {
+    var filed = List<Entry>()
+    replies = all_entries.map(entry => model.file(edit filed, entry))
+    requests = all_entries.map(entry => "FILE TS-1 {entry.words()}\n").join("")
+
+    // The end comes before, among or after the replies.
+    set_disk_fault(:slow(700ms))
+    var heard = write_bytes("crew", requests, 1ms).bytes().utf8_lossy()
+    wait(each(0ms, 1s, 2s, 5s))
+    ending = each("shutdown", "power", "silence")
+    match ending {
+      "shutdown" => send_sigterm()
+      "power" => power_loss()
+      else => wait(70s)
+    }
+
+    heard += write_bytes("crew", "", 1s).bytes().utf8_lossy()
+    due = if ending == "power" { heard.lines().size } else { replies.size }
+    expect heard == replies.first_items(due).join("")
   })
 }

@@ -39,7 +39,7 @@ A request is one line of words, in upper or lower case, that ends with a newline
 - A status is `unsurveyed`, `compliant`, `deficient 0/2`, or `deficient 1/2 TYPE` when one more pass with that type of electrode will do.
 - An electrode is `CSE` (copper sulfate), `SCE` (saturated calomel, offset -70 mV), `SSC` (silver chloride in seawater, -50 mV) or `ZINC` (-1100 mV).
 - A name has 1 to 64 letters, digits and `-_.+/`. Meters are whole, from 0 to 100,000,000, and millivolts are whole, from -100,000 to 100,000.
-- A connection is closed after a minute of silence.
+- A connection is closed after a minute of silence, or when the server stops, with no further line. A server with no room for a new connection sends `ERR try_again` and closes it.
 
 `OK` means that the change is on disk. After `ERR try_again` or no reply it may or may not be, so send the request again. Any other error changes nothing:
 
@@ -88,7 +88,7 @@ The proofs go from a line that the listener has read to the reply that it's give
 - That main joins the listener, the engine and the desk as the proofs expect. Generated filings, moves and restarts go through the real main, and its replies are compared with a plain model of the rules.
 - That confirmed readings get to the disk and back. Simulations of crews that file at once add crashes, power failures and disk faults, and check at every step that the history an engineer has seen follows the rules.
 - That a value outside the limits above gets a `bad_…` error, and that a full or failing disk gives `no_room` or `try_again`.
-- Connections: the limit on a line, and closing after a bad request or a minute of silence.
+- Connections: the limit on a line, and closing after a bad request, a minute of silence or a shutdown.
 - The built server at its limits, of 100,000 stations and a history of 20,000 readings, and its restart at that size after a kill and after a clean stop.
 - That a snapshot's rows are small, and that the built server stops, starts and answers engineers with its memory full.
 

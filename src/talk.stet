@@ -139,10 +139,11 @@ fn fetch_report(edit connection: listener.Connection, query: Query) -> Report {
   }
 }
 
+// A shutdown ends a connection between requests, when there's nothing to reply to.
 pub fn send_goodbye(socket: net.Conn, reason: listener.EndReason) {
   match reason {
-    :full | :draining => _ = Net.write(socket, "ERR try_again\n")
+    :full => _ = Net.write(socket, "ERR try_again\n")
     :too_long => _ = Net.write(socket, "ERR bad_request\n")
-    :idle | :stopped(_) | :closed | :aborted => {}
+    :idle | :draining | :stopped(_) | :closed | :aborted => {}
   }
 }

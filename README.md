@@ -5,7 +5,7 @@ A TCP server where a pipeline's crews file their test station readings. It conve
     stet build
     tmp/main --listen 127.0.0.1:7850 --data data
 
-The records are kept in the `--data` folder, which is created if it's missing. Once it has records, set `DATA_THERE=1`, so that a mistyped folder isn't taken for a new one. Stop the server with SIGTERM. After a crash, start and stop the same build once before you upgrade it. There's no sign-in or encryption, so keep it on a private network.
+The records are kept in the `--data` folder, which is created if it's missing. Once it has records, set `DATA_THERE=1`, so that a mistyped folder isn't taken for a new one. Stop the server with SIGTERM, and allow it a minute: it waits up to 30 s for a client that isn't reading its reply, and then takes a snapshot. After a crash, start and stop the same build once before you upgrade it. There's no sign-in or encryption, so keep it on a private network.
 
 ## The protocol
 A request is one line of words, in upper or lower case, that ends with a newline. Replies come in the order of the requests. Here `>` marks what the client sends:
@@ -50,7 +50,7 @@ A request is one line of words, in upper or lower case, that ends with a newline
 | `unknown_station` | The station hasn't been registered |
 | `future_date` | That date hasn't begun yet, anywhere |
 | `conflict electrode millivolts` | The crew has already filed these other values for that station and date, and they stay |
-| `too_many_stations`, `too_many_readings` | There's room for 100,000 stations, with 20,000 readings each |
+| `too_many_stations`, `too_many_readings` | The limits are 100,000 stations, and 20,000 readings at each |
 | `no_room` | The server's disk or memory is full |
 
 ## What's proved
@@ -58,7 +58,7 @@ A request is one line of words, in upper or lower case, that ends with a newline
 - A reading is converted by its electrode's offset, and passes exactly when it's at or below that electrode's limit: CSE -850, SCE -780, SSC -800 or ZINC +250 mV.
 - A station is deficient from a failed survey until two consecutive surveys pass with one type of electrode, and at no other time. So it's deficient if either of its last two surveys failed.
 - At `1/2 TYPE`, the next survey clears the station exactly when it passes with that type. At `0/2`, no single survey does.
-- A station's surveys are in order of date, and its status is always the one that they give. The same readings make the same history, in whatever order they arrived.
+- A station's surveys are in order of date, and its status is always the one that they give. The same stored readings make the same history, in whatever order they arrived.
 
 **The records**
 - A station holds at most one reading for a crew and a date. The first is stored, unless its date hasn't begun or the station is full. Filing again changes nothing.

@@ -71,14 +71,14 @@ A request is one line of words, in upper or lower case, that ends with a newline
 - A valid line is read as the request that it spells, and no other line is read as a request. The desk is asked just that, and today's date is the server clock's at UTC+14.
 - A `bad_…` error about a value is given only if that value is outside the limits above.
 - Any reply but an `ERR` is the desk's own answer to that request. A valid command goes to the engine once, and its answer or refusal is passed on. Of the engine's own errors, a command gets `no_room` only for the one that means that nothing changed.
-- A connection's lines are run in order, and each one's whole reply is sent before the next is run. None is run after a `bad_request`.
+- A connection's lines are run in order, and each one's whole reply goes to the listener before the next is run. None is run after a `bad_request`.
 - `DEFICIENT` lists every deficient station between the two ends, once, and no other. They're in order along the route, each with its true position, latest survey date and status.
 - `HISTORY` shows each of the named station's readings once, by date and then crew, with the status that its survey left.
 - The desk's answers, reports and refusals have exactly the text that's described above.
 - The desk makes a report exactly when it has no more lines than were allowed for, and otherwise gives its true length.
 - No command or query makes the desk panic, short of a count of readings that overflows 64 bits.
 
-The proofs go from a line that the listener has read to the reply that it's given to send, and assume that memory doesn't run out. They leave out main, and what a client is told as the listener ends its connection. They also rely on server/state_machine to log each command before it's answered, to run it on the desk, and to write and load snapshots.
+The proofs go from a line that the listener has read to the reply that it's given to send, and assume that memory doesn't run out. They leave out main, the one line in `run_command` that passes on the engine's failure, and what a client is told as the listener ends its connection. They also rely on server/state_machine to log each command before it's answered, to run it on the desk, and to write and load snapshots.
 
 ## What's checked at run time
 - Each name, position and potential is checked against its limits as it's read, from a request or from disk.

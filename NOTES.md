@@ -1,28 +1,34 @@
 # Notes
 
 ## Open questions
-SPEC.md leaves these open. Each has the answer that the program gives today.
+The ticket on voiding leaves this open. It has the answer that the program gives today.
 
-1. **What are the criterion and the offsets?** The common reference is copper/copper sulfate, and a reading meets the criterion at -850 mV or anything more negative. The offsets are the customary ones: CSE 0, SCE -70, SSC -50 and ZINC -1100 mV. A corrosion engineer should confirm them. If they change, the stored readings are judged again by the new values.
-2. **Are two crews' readings on one day two surveys?** No. A survey is all of a station's readings with one date, since nothing says which of them came first. It fails if any of them fails. If they all pass, but with different electrode types, it leaves a compliant station compliant and puts a deficient station's count back to 0. So when one crew's pass has just cleared a station, another crew's pass that day with another type makes it deficient again. Should it stay cleared?
-3. **What if a reading is filed again with other values?** The first one stays, and the crew gets `ERR conflict` with what's stored. So a mistyped reading can't be corrected, even when the second one fails and the first passed. Should an engineer be able to void a reading?
-4. **Who may file and ask?** Anyone who can reach the port, under any crew's name. There's no sign-in or encryption, so the server belongs on a private network. Nothing can be removed either, so one faulty client can use up the 100,000 stations, or a station's 20,000 readings. That station's later failures are then refused, and its status never changes again.
-5. **Which dates and potentials are too unlikely to accept?** Only a date that hasn't begun at UTC+14, and more than 100,000 mV either way. So a failure whose year is mistyped as 0207 is stored as ancient history, and can leave the station compliant. After 10:00 UTC a crew anywhere can file passes for today and tomorrow, and clear a station in one visit. And -9000 passes, though it may be a slip for -90 or -900. The alternative is an earliest date, the pipeline's own time zone and a believable range, which the operator would have to give.
+1. **What if the wrong reading is voided?** It can't be put back. Its values are refused for that station, date and crew for good, from `FILE` and from `CORRECT`, since that looks just like a late retry. So a true failure that's voided by mistake can leave a station compliant, until it's filed under another crew's name or a new survey fails. Should an engineer be able to reinstate a reading, with a line in the audit?
 
 ## What must always hold
+A reading "stands" until it's voided. Surveys are made of the standing readings alone, so a date with none is no survey.
+
 1. Every reading is converted by its electrode type's offset, and judged in whole millivolts.
 2. A station whose latest survey failed is never shown as compliant.
-3. A deficient station becomes compliant only after two consecutive surveys meet the criterion with the same electrode type. Another type, or a failure, restarts the count.
+3. Among a station's surveys, a failure is only cleared by two consecutive ones that meet the criterion with the same electrode type. Another type, or a failure, restarts the count.
 4. A reading that's filed again is stored once, and never counts as a second survey.
-5. A station's status depends on the survey dates, and not on the order in which its stored readings arrived. Order only decides which of two conflicting readings is stored.
-6. A reading that the server has confirmed is never lost or changed, even by a crash.
-7. An engineer who asks about a segment gets every deficient station in it, once, and no other.
-8. The desk holds no reading that wasn't filed, and only a `STATION` request changes a position.
-9. A server whose records have filled its memory keeps running, stops and starts cleanly, and gives any report that fits in what's left.
+5. A station's status is always the one that its standing readings give. It depends on their dates, and not on the order in which they arrived. Order only decides which of two conflicting readings is stored.
+6. Every reading that the server has confirmed either stands or is in the audit, never both, even after a crash. An audit line is never lost or changed.
+7. No filing, retry or restart makes a voided reading count again, or voids a reading that the request didn't name.
+8. A correction is one step. Nobody sees half of it, even after a crash.
+9. An engineer who asks about a segment gets every deficient station in it, once, and no other.
+10. The desk holds no reading that wasn't filed or given as a correction, and only a `STATION` request changes a position.
+11. A server whose records have filled its memory keeps running, stops and starts cleanly, and gives any report that fits in what's left.
 
 ## Other rules
+- The common reference is copper/copper sulfate, and a reading meets the criterion at -850 mV or anything more negative. The offsets are CSE 0, SCE -70, SSC -50 and ZINC -1100 mV.
+- A survey is all of a station's standing readings with one date, and fails if any of them fails. If they all pass, but with different electrode types, it leaves a compliant station compliant and puts a deficient station's count back to 0. That holds even if the first of them had just cleared the station.
+- There's no sign-in. Anyone who can reach the port may file, void, correct and ask, under any crew's or engineer's name.
+- Any date is accepted once it has begun somewhere on Earth (UTC+14), and so is any potential up to 100,000 mV either way. A later date is refused, since passing surveys dated in the future would hide every real failure before them.
 - A station that has never failed is compliant from its first survey.
-- A reading that arrives late takes its place by date, so it can change the status either way.
-- A date that hasn't begun anywhere on Earth (UTC+14) is refused, since passing surveys dated in the future would hide every real failure before them.
+- A reading that arrives late takes its place by date, so it can change the status either way. So can a voiding or a correction.
+- `VOID` and `CORRECT` never get `future_date`. A stored reading can be put right even if the clock has gone back, and any other is an `unknown_reading`.
+- Tabs and other ASCII white space part a reason's words as spaces do, and the 200 characters are counted once each gap is one space.
+- An audit keeps the order of the voidings even if the clock goes back. Its times leave out the fraction of a second.
 - A segment's two ends may come in either order. Stations that share a position are listed by name.
 - No valid reading is too negative to pass, and a compliant status doesn't expire.

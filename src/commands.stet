@@ -70,9 +70,9 @@ pub fn execute(edit state: Desk, command: Command) -> Answer {
   // A reading is confirmed unless there's a reason to refuse it, and the refusal gives a true one.
   claim if command is :file(name, date, reading, today) {
     if (old state).stations.get(name) is some(station) {
-      succeeds == station.history.accepts(date, reading, today)
+      succeeds == station.history.accepts(date, reading, today, station.audit.size)
         and if fails Refusal(reason) {
-          station.history.is_true_refusal(reason, date, reading, today)
+          station.history.is_true_refusal(reason, date, reading, today, station.audit.size)
         }
     } else {
       fails Refusal.unknown_station

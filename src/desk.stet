@@ -4,6 +4,7 @@ part snapshots
 import bytes { Bytes }
 import time
 import server/state_machine
+import ./audit { Voiding, has_voided }
 import ./history { Filing, History }
 import ./names { Name }
 import ./readings { Reading }
@@ -18,6 +19,7 @@ pub type Position = Int where 0 <= it <= 100_000_000
 pub type Station {
   pub readonly position: Position,
   pub readonly history: History,
+  pub readonly audit: List<Voiding> = [],  // in the order that they were voided
   pub readonly status: Status,
 }
   // A station's mark is never out of date.
@@ -146,9 +148,33 @@ pub fn Desk.file(
   claim @position_of(name) == (old self).position_of(name)
 
   edit station = @stations.get(name) else fail Refusal.unknown_station
-  filing = station.history.file(date, reading, today)
+  if has_voided(station.audit, date, reading) { fail Refusal.voided }
+  filing = station.history.file(date, reading, today, station.audit.size)
 
   // A late reading can land anywhere in the history, so all of it is judged again.
   station.status = status_of(station.history.surveys)
   Receipt { filing, reading, status: station.status }
+}
+
+pub type Amendment = voided | duplicate
+
+// What an engineer is told about a voiding. `status` is the station's now.
+pub data Ruling { amendment: Amendment, status: Status }
+
+pub fn Desk.void(edit self, name: Name, voiding: Voiding) -> Ruling {
+  edit station = @stations.get(name) else fail Refusal.unknown_station
+  amendment = station.void(voiding)
+  Ruling { amendment, status: station.status }
+}
+
+// Moves a reading from the history to the audit.
+fn Station.void(edit self, voiding: Voiding) -> Amendment {
+  Voiding { date, reading, .. } = voiding
+  if has_voided(@audit, date, reading) { return :duplicate }
+  if not @history.has(date, reading) { fail Refusal.unknown_reading }
+
+  @history.remove(date, reading)
+  @audit.push(voiding)
+  @status = status_of(@history.surveys)
+  :voided
 }

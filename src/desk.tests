@@ -1,7 +1,9 @@
 import tasks
+import ./audit { Reason }
 
 type SurveyCount = Int where 0 <= it <= 400
 type CrewCount = Int where 1 <= it <= 400
+type VoidedStep = Int where 1 <= it <= 4
 
 const today: time.Date = time.Date { year: 2027, month: 3, day: 1 }
 
@@ -21,13 +23,47 @@ fn add_station(edit state: Desk, name: Name, survey_count: SurveyCount, crew_cou
   }
 }
 
+fn longest_voiding(date: time.Date, reading: Reading) -> Voiding {
+  reason = Reason.of("x".repeat(200)) else panic("200 letters make a reason")
+  Voiding { date, reading, engineer: long_name(0), reason, voided_at: date.start_of_day() }
+}
+
+// Voids one reading in every `step`, starting from the latest date.
+fn void_some(edit state: Desk, name: Name, step: Int) {
+  past = copy state.stations[name].history.surveys
+  voidings =
+    past.flat_map(survey => survey.readings.map(each => longest_voiding(survey.date, each)))
+  for i, voiding in voidings.reversed() {
+    if i % step == 0 { expect state.void(name, voiding).amendment == :voided }
+  }
+}
+
+test "a reading is voided once, and can't be filed again" {
+  failure = Reading { crew: "ANN", electrode: :cse, potential: -700 }
+  voiding = longest_voiding(today, failure)
+  var state = new()
+  expect state.void("A", voiding) fails :unknown_station
+  _ = state.place("A", 0)
+  expect state.void("A", voiding) fails :unknown_reading
+  _ = state.file("A", today, failure, today)
+
+  expect state.void("A", voiding) == Ruling { amendment: :voided, status: :unsurveyed }
+  expect state.void("A", Voiding { ..voiding, engineer: "LEE" }).amendment == :duplicate
+  expect state.stations["A"].audit == [voiding]
+
+  // That's so even if the clock has gone back.
+  expect state.file("A", today, failure, each(today, time.Date.from_day_number(0))) fails :voided
+}
+
 // The engine reads a snapshot back row by row, even when memory is nearly full.
-test "a snapshot's rows are small, however long the histories that they bring back" (
+test "a snapshot's rows are small, however long the histories and audits that they bring back" (
   sizes: [(SurveyCount, CrewCount); 2],
+  voided_step: VoidedStep?,
 ) {
   var saved = new(), loaded = new()
   add_station(edit saved, "A", sizes[0].0, sizes[0].1)
   add_station(edit saved, "B", sizes[1].0, sizes[1].1)
+  if voided_step is some(step) { void_some(edit saved, "A", step) }
 
   saved.each_row(row => {
     expect bytes.memory_size(row) is some(size) and size <= 32 << 10

@@ -1,4 +1,4 @@
-// The readings of one station, grouped into surveys.
+// The standing readings of one station, grouped into surveys.
 import bytes { Bytes }
 import time
 import ./readings { Reading }
@@ -40,11 +40,24 @@ pub fn History.reading_count(self) -> Int {
   count
 }
 
-// A reading is confirmed if it's here already, or is its crew's first for a date that has begun and
-// there's room for it.
-pub spec fn History.accepts(self, date: time.Date, reading: Reading, today: time.Date) -> Bool {
+// The station's voided readings count toward the limit too.
+pub fn History.is_full(self, voided_count: Size) -> Bool {
+  @reading_count() >= max_readings - voided_count
+}
+
+// A reading is confirmed if it's here already, or is its crew's only one for a date that has begun
+// and there's room for it.
+pub spec fn History.accepts(
+  self,
+  date: time.Date,
+  reading: Reading,
+  today: time.Date,
+  voided_count: Int,
+) -> Bool {
   @holds(date, reading)
-    or (not @has_filed(date, reading.crew) and date <= today and @reading_count() < max_readings)
+    or (not @has_filed(date, reading.crew)
+      and date <= today
+      and @reading_count() + voided_count < max_readings)
 }
 
 pub spec fn History.is_true_refusal(
@@ -53,11 +66,12 @@ pub spec fn History.is_true_refusal(
   date: time.Date,
   reading: Reading,
   today: time.Date,
+  voided_count: Int,
 ) -> Bool {
   match reason {
     :conflict(stored) => @holds(date, stored) and stored.crew == reading.crew and stored != reading
     :future_date => date > today
-    :too_many_readings => @reading_count() >= max_readings
+    :too_many_readings => @reading_count() + voided_count >= max_readings
     else => false
   }
 }
@@ -65,7 +79,13 @@ pub spec fn History.is_true_refusal(
 pub type Filing = stored | duplicate
 
 // Stores a reading, unless it's here already. `today` is the latest date that a survey can have.
-pub fn History.file(edit self, date: time.Date, reading: Reading, today: time.Date) -> Filing {
+pub fn History.file(
+  edit self,
+  date: time.Date,
+  reading: Reading,
+  today: time.Date,
+  voided_count: Size = 0,
+) -> Filing {
   // **Filing again.** The same reading is confirmed, other values are refused, and neither is
   // stored.
   claim if (old self).holds(date, reading) {
@@ -73,14 +93,16 @@ pub fn History.file(edit self, date: time.Date, reading: Reading, today: time.Da
   } else if (old self).has_filed(date, reading.crew) {
     fails
   } else {
-    succeeds == (date <= today and (old self).reading_count() < max_readings)
+    succeeds == (date <= today and (old self).reading_count() + voided_count < max_readings)
       and (fails or result is :stored)
   }
 
   claim if fails or result is :duplicate { identical(self, old self) }
 
   // A refusal gives the true reason, and a conflict shows what that crew filed before.
-  claim if fails Refusal(reason) { (old self).is_true_refusal(reason, date, reading, today) }
+  claim if fails Refusal(reason) {
+    (old self).is_true_refusal(reason, date, reading, today, voided_count)
+  }
 
   // It gains this reading and no other, and loses none.
   claim if succeeds {
@@ -97,7 +119,7 @@ pub fn History.file(edit self, date: time.Date, reading: Reading, today: time.Da
   }
 
   if date > today { fail Refusal.future_date }
-  if @reading_count() >= max_readings { fail Refusal.too_many_readings }
+  if @is_full(voided_count) { fail Refusal.too_many_readings }
 
   @insert(date, reading)
   :stored
@@ -119,6 +141,17 @@ fn History.insert(edit self, date: time.Date, reading: Reading) {
     taken.insert(place, reading)
   } else {
     @surveys.insert(at, Survey { date, readings: [reading] })
+  }
+}
+
+// Takes a reading out. If it was the only one for its date, that's no longer a survey.
+pub fn History.remove(edit self, date: time.Date, reading: Reading) {
+  at = @surveys.find_where(each => each.date == date) else panic("no survey has that date")
+  place = @surveys[at].readings.find(reading) else panic("the survey lacks that reading")
+  if @surveys[at].readings.size == 1 {
+    _ = @surveys.remove(at)
+  } else {
+    _ = @surveys[at].readings.remove(place)
   }
 }
 
@@ -204,6 +237,10 @@ pub fn History.join(edit self, part: History) {
   // A restart mustn't need more memory than the running server had.
   @surveys.shrink_to_fit()
   for edit survey in @surveys { survey.readings.shrink_to_fit() }
+}
+
+pub fn History.has(self, date: time.Date, reading: Reading) -> Bool {
+  @find(date, reading.crew) == reading
 }
 
 // Returns what a crew has filed for a date.

@@ -43,3 +43,21 @@ test "a full history refuses a new reading, and still confirms an old one" {
   expect history.file(today, by_bo, today) fails :too_many_readings
   expect history.file(today, by_ann, today) == :duplicate
 }
+
+test "a date whose readings are all removed is no survey" {
+  var history = new()
+  for (number, reading) in [(1, by_ann), (1, by_bo), (2, by_ann)] {
+    expect history.file(day(number), reading, today) == :stored
+  }
+
+  history.remove(day(1), by_ann)
+  expect history.surveys[0] == Survey { date: day(1), readings: [by_bo] }
+  history.remove(day(1), by_bo)
+  expect history.surveys == [Survey { date: day(2), readings: [by_ann] }]
+}
+
+test "voided readings count toward the limit" {
+  var history = new()
+  expect history.file(today, by_ann, today, voided_count: max_readings - 1) == :stored
+  expect history.file(today, by_bo, today, voided_count: max_readings - 1) fails :too_many_readings
+}

@@ -155,6 +155,8 @@ pub fn format_refusal(reason: Refusal) -> Text {
     :bad_electrode => "bad_electrode"
     :bad_potential => "bad_potential"
     :unknown_station => "unknown_station"
+    :unknown_reading => "unknown_reading"
+    :voided => "voided"
     :too_many_stations => "too_many_stations"
     :too_many_readings => "too_many_readings"
     :future_date => "future_date"

@@ -9,6 +9,8 @@ pub type Refusal =
   | bad_electrode
   | bad_potential
   | unknown_station
+  | unknown_reading
+  | voided
   | too_many_stations
   | too_many_readings
   | future_date

@@ -4,12 +4,14 @@ part of desk
 // The engine reads each snapshot back, and stops the server if it lacks the memory for a row.
 const max_row_readings = 100
 
-// A row of a snapshot. A station with a long history has several.
+// A row of a snapshot. A station with a long history has several, and then one for each line of
+// its audit.
 pub data SavedStation {
   name: Name,
   position: Position,
   history: History,
-  is_continuation: Bool = false,  // It adds to the history in the rows before it.
+  is_continuation: Bool = false,  // It adds to the station in the rows before it.
+  voiding: Voiding? = none,       // If a row has this, its history is empty.
 }
 
 pub SavedStation is Bytes
@@ -47,20 +49,37 @@ fn Station.rows(self, name: Name) -> List<SavedStation> {
   rows
 }
 
+fn Station.audit_row(self, name: Name, voiding: Voiding) -> SavedStation {
+  SavedStation { name, position: @position, history: history.new(), is_continuation: true, voiding }
+}
+
+fn Station.restore_more(edit self, row: SavedStation) {
+  if row.voiding is some(voiding) {
+    if @history.has(voiding.date, voiding.reading) { panic("a voided reading still stands") }
+    @audit.push(voiding)
+  } else {
+    if not @audit.is_empty() { panic("a station's readings came after its audit") }
+    @history.join(row.history)
+    @status = status_of(@history.surveys)
+  }
+}
+
 pub Desk is state_machine.InRows {
   Row = SavedStation
 
   fn each_row(self, save: fn(take SavedStation)) {
     for name, station in @stations {
       for row in take station.rows(name) { save(row) }
+
+      // These are made one at a time, since a full memory has no room for a copy of a long audit.
+      for voiding in station.audit { save(station.audit_row(name, voiding)) }
     }
   }
 
   fn restore(edit self, row: SavedStation) {
     if row.is_continuation {
       edit station = @stations.get(row.name) else panic("a station's first row is missing")
-      station.history.join(row.history)
-      station.status = status_of(station.history.surveys)
+      station.restore_more(row)
     } else {
       @stations[row.name] = Station(row.position, row.history)
     }

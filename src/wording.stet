@@ -51,6 +51,8 @@ pub spec fn refusal(reason: Refusal) -> [u8] {
     :bad_electrode => "ERR bad_electrode\n"
     :bad_potential => "ERR bad_potential\n"
     :unknown_station => "ERR unknown_station\n"
+    :unknown_reading => "ERR unknown_reading\n"
+    :voided => "ERR voided\n"
     :too_many_stations => "ERR too_many_stations\n"
     :too_many_readings => "ERR too_many_readings\n"
     :future_date => "ERR future_date\n"

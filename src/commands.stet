@@ -3,7 +3,8 @@
 import bytes { Bytes }
 import time
 import server/state_machine
-import ./desk { Desk, Placement, Position, Receipt }
+import ./audit { Voiding }
+import ./desk { Desk, Placement, Position, Receipt, Ruling }
 import ./history { History }
 import ./names { Name }
 import ./queries { Inquiry, Outcome }
@@ -15,6 +16,7 @@ pub shared port Engine = state_machine.Machine<Desk, Command, Inquiry, Answer, R
 pub type Command =
   | place(name: Name, position: Position)
   | file(name: Name, date: time.Date, reading: Reading, today: time.Date)
+  | void(name: Name, voiding: Voiding)
 
 pub Command is Bytes
 
@@ -23,7 +25,7 @@ pub proof fn command_reads_back(command: Command) {
   claim bytes.try_decode<Command>(bytes.encode(command)) == command
 }
 
-pub type Answer = placed(Placement) | filed(Receipt)
+pub type Answer = placed(Placement) | filed(Receipt) | ruled(Ruling)
 
 spec fn files(command: Command, name: Name, date: time.Date, reading: Reading) -> Bool {
   command is :file(station, day, filed, _) and station == name and day == date and filed == reading
@@ -90,5 +92,6 @@ pub fn execute(edit state: Desk, command: Command) -> Answer {
   match command {
     :place(name, position) => :placed(state.place(name, position))
     :file(name, date, reading, today) => :filed(state.file(name, date, reading, today))
+    :void(name, voiding) => :ruled(state.void(name, voiding))
   }
 }

@@ -320,6 +320,87 @@ test "a segment lists its deficient stations along the route, with both ends inc
   })
 }
 
+// Sends each request in turn on one connection. " | " parts a reply's lines.
+fn converse(connection: Str, exchanges: [(Str, Str)]) {
+  for (request, reply) in exchanges {
+    expect ask(connection, request).replace("\n", " | ") == reply
+  }
+}
+
+fn void_a_false_pass() {
+  converse("b", [
+    ("STATION B 200", "OK added"),
+    ("FILE B 2026-01-05 N CSE -700", "OK stored -700 fail deficient 0/2"),
+    ("FILE B 2026-02-02 N CSE -900", "OK stored -900 pass deficient 1/2 CSE"),
+    ("FILE B 2026-03-02 N CSE -9000", "OK stored -9000 pass compliant"),
+    ("VOID B 2026-03-02 N CSE -9000 KIM Typing slip", "OK voided deficient 1/2 CSE"),
+    ("DEFICIENT 150 250", "OK 1 | B 200 2026-02-02 deficient 1/2 CSE"),
+    ("FILE B 2026-03-02 N CSE -90", "OK stored -90 fail deficient 0/2"),
+    ("VOID B 2026-03-02 N CSE -9000 LEE again", "OK duplicate deficient 0/2"),
+    ("FILE B 2026-03-02 N CSE -9000", "ERR voided"),
+  ])
+}
+
+test "voiding a false pass makes the station that it cleared deficient again" {
+  with_server(void_a_false_pass)
+}
+
+fn void_a_survey_between_two() {
+  converse("c", [
+    ("STATION C 300", "OK added"),
+    ("FILE C 2026-01-05 N CSE -700", "OK stored -700 fail deficient 0/2"),
+    ("FILE C 2026-02-02 N CSE -900", "OK stored -900 pass deficient 1/2 CSE"),
+    ("FILE C 2026-03-02 N ZINC 200", "OK stored -900 pass deficient 1/2 ZINC"),
+    ("FILE C 2026-04-06 N CSE -900", "OK stored -900 pass deficient 1/2 CSE"),
+    ("VOID C 2026-03-02 N ZINC 200 KIM Wrong station", "OK voided compliant"),
+  ])
+}
+
+test "a voided survey no longer comes between two others" { with_server(void_a_survey_between_two) }
+
+test "VOID blames its first wrong value, and has to match all of a reading's" {
+  with_server(() => {
+    void_a_false_pass()
+    converse("a", [
+      ("VOID Z! 2026-02-30 N! IRON x K!M", "ERR bad_station"),
+      ("VOID Z 2026-02-30 N! IRON x K!M", "ERR bad_date"),
+      ("VOID Z 2026-03-02 N! IRON x K!M", "ERR bad_crew"),
+      ("VOID Z 2026-03-02 N IRON x K!M", "ERR bad_electrode"),
+      ("VOID Z 2026-03-02 N CSE x K!M", "ERR bad_potential"),
+      ("VOID Z 2026-03-02 N CSE -90 K!M", "ERR bad_engineer"),
+      ("VOID Z 2026-03-02 N CSE -90 KIM", "ERR bad_reason"),
+      ("VOID Z 2026-03-02 N CSE -90 KIM slip", "ERR unknown_station"),
+      ("VOID B 9999-03-02 N CSE -90 KIM slip", "ERR unknown_reading"),
+      ("VOID B 2026-03-02 S CSE -90 KIM slip", "ERR unknown_reading"),
+      ("VOID B 2026-03-02 N SCE -90 KIM slip", "ERR unknown_reading"),
+      ("VOID B 2026-03-02 N CSE -91 KIM slip", "ERR unknown_reading"),
+      ("VOID B 2026-03-02 N CSE -90", "ERR bad_request"),
+    ])
+  })
+}
+
+test "a reason has 1 to 200 printable characters, once its gaps are single spaces" {
+  with_server(() => {
+    void_a_false_pass()
+    request = "VOID B 2026-03-02 N CSE -90 KIM"
+    for reason in [
+      " \t ",
+      "x".repeat(201),
+      "x ".repeat(101),
+      "café",
+      "a\u{7f}",
+      "a\u{1b}[2J",
+      "\0",
+    ] {
+      expect ask("a", "{request} {reason}") == "ERR bad_reason"
+    }
+
+    // The listener mustn't take a connection's first line for a web browser's.
+    reason = each("~", "x".repeat(200), "!" + "x \t ".repeat(100), "/ HTTP/1.1")
+    expect ask("first", "{request} {reason}") == "OK voided deficient 1/2 CSE"
+  })
+}
+
 // Past 120 lines, the server finds the memory for a report and then asks the engine again.
 test "a long report is whole, even if it grows while it's being asked for" {
   with_station(() => {

@@ -1,5 +1,5 @@
-// A slow, plain version of the rules, written from SPEC.md and NOTES.md. It calls none of the
-// server's code, so that a mistake there can't be in both.
+// A slow, plain version of the rules, written from SPEC.md, NOTES.md and the tickets. It calls
+// none of the server's code, so that a mistake there can't be in both.
 
 // One reading. `day` is a day of January 2027.
 pub data Entry { day: Int, crew: Text, electrode: Text, potential: Int }
@@ -66,7 +66,8 @@ pub fn file(edit entries: List<Entry>, entry: Entry) -> Text {
   "OK stored {entry.verdict()} {status(entries)}\n"
 }
 
-data Post { meters: Int, entries: List<Entry> = [] }
+// `entries` has the readings that stand.
+data Post { meters: Int, entries: List<Entry> = [], voided: List<Entry> = [] }
 
 // Every station, by name. Each method returns the reply to its request.
 pub type Route { posts: Map<Text, Post> = Map() }
@@ -84,7 +85,24 @@ pub fn Route.place(edit self, name: Str, meters: Int) -> Text {
 
 pub fn Route.file(edit self, name: Str, entry: Entry) -> Text {
   edit post = @posts.get(name) else return "ERR unknown_station\n"
+  if post.voided.has(entry) { return "ERR voided\n" }
   file(edit post.entries, entry)
+}
+
+pub fn Route.void(edit self, name: Str, entry: Entry) -> Text {
+  edit post = @posts.get(name) else return "ERR unknown_station\n"
+  if not post.entries.has(entry) and not post.voided.has(entry) { return "ERR unknown_reading\n" }
+  if post.voided.has(entry) { return "OK duplicate {status(post.entries)}\n" }
+
+  post.entries.retain(each => each != entry)
+  post.voided.push(entry)
+  "OK voided {status(post.entries)}\n"
+}
+
+// Returns every reading that the station has ever stored.
+pub fn Route.confirmed(self, name: Str) -> List<Entry> {
+  post = @posts.get(name) else return []
+  post.entries + post.voided
 }
 
 pub fn Route.history(self, name: Str) -> Text {

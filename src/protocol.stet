@@ -1,7 +1,8 @@
 // Reads request lines and writes replies. README.md describes the protocol.
 import time
+import ./audit { Reason, Voiding }
 import ./commands { Answer, Command }
-import ./desk { Position, Station }
+import ./desk { Position, Ruling, Station }
 import ./names { Name }
 import ./queries { Finding, Query, Report }
 import ./readings { Electrode, Millivolts, Reading }
@@ -18,8 +19,9 @@ pub type Request = command(Command) | query(Query)
 pub fn parse(line: [u8], now: Moment) -> Request? {
   // A line is read as the request that it spells, and as no other.
   spec words = line.utf8_lossy().upper_ascii().word_list()
+  spec typed = line.utf8_lossy().word_list()
   claim every command: Command {
-    (succeeds and result == :command(command)) == wording.is_command(words, now, command)
+    (succeeds and result == :command(command)) == wording.is_command(words, typed, now, command)
   }
 
   claim every query: Query {
@@ -29,15 +31,25 @@ pub fn parse(line: [u8], now: Moment) -> Request? {
   // A value is blamed only if it's wrong, by the limits in README.md.
   claim if fails Refusal(reason) { wording.has_wrong_value(words, reason) }
 
-  match line.utf8_lossy().upper_ascii().words().list() {
+  text = line.utf8_lossy()
+  match text.upper_ascii().words().list() {
     ["STATION", name, position] => :command(:place(parse_station(name), parse_position(position)))
     ["FILE", name, date, crew, electrode, potential] => :command(
       :file(
         parse_station(name),
-        time.Date.parse(date) else fail Refusal.bad_date,
+        parse_date(date),
         parse_reading(crew, electrode, potential),
         time.date(now + max_zone_offset),
       )
+    )
+    ["VOID", name, date, crew, electrode, potential, engineer, ..] => :command(
+      :void(parse_station(name), Voiding {
+        date: parse_date(date),
+        reading: parse_reading(crew, electrode, potential),
+        engineer: parse_engineer(engineer),
+        reason: parse_reason(text, first_word: 7),
+        voided_at: now,
+      })
     )
     ["HISTORY", name] => :query(:history(parse_station(name)))
     ["DEFICIENT", from, to] => :query(:deficient(parse_position(from), parse_position(to)))
@@ -51,6 +63,8 @@ fn parse_position(word: Str) -> Position {
   meters = word.to_int() else fail Refusal.bad_position
   Position.of(meters) else fail Refusal.bad_position
 }
+
+fn parse_date(word: Str) -> time.Date { time.Date.parse(word) else fail Refusal.bad_date }
 
 fn parse_reading(crew: Str, electrode: Str, potential: Str) -> Reading {
   Reading {
@@ -73,15 +87,33 @@ fn parse_potential(word: Str) -> Millivolts {
   Millivolts.of(millivolts) else fail Refusal.bad_potential
 }
 
+fn parse_engineer(word: Str) -> Name { names.parse(word) else fail Refusal.bad_engineer }
+
+// A reason is the rest of the line, in the case that it was typed.
+fn parse_reason(line: Str, first_word: Size) -> Reason {
+  Reason.of(line.words().list()[first_word..].join(" ")) else fail Refusal.bad_reason
+}
+
 pub fn format_answer(answer: Answer) -> Text {
   claim if answer is :placed(placement) { result == wording.placement(placement) }
   claim if answer is :filed(receipt) { result == wording.receipt(receipt) }
+  claim if answer is :ruled(ruling) { result == wording.ruling(ruling) }
 
   match answer {
     :placed(placement) => "OK {placement.name}\n"
     :filed(receipt) =>
       "OK {receipt.filing.name} {format_verdict(receipt.reading)} {format_status(receipt.status)}\n"
+    :ruled(ruling) => format_ruling(ruling)
   }
+}
+
+fn format_ruling(ruling: Ruling) -> Text {
+  amendment = match ruling.amendment {
+    :voided => "voided"
+    :duplicate => "duplicate"
+  }
+
+  "OK {amendment} {format_status(ruling.status)}\n"
 }
 
 pub fn format_report(report: Report) -> Text {
@@ -154,6 +186,8 @@ pub fn format_refusal(reason: Refusal) -> Text {
     :bad_crew => "bad_crew"
     :bad_electrode => "bad_electrode"
     :bad_potential => "bad_potential"
+    :bad_engineer => "bad_engineer"
+    :bad_reason => "bad_reason"
     :unknown_station => "unknown_station"
     :unknown_reading => "unknown_reading"
     :voided => "voided"

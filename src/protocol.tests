@@ -33,7 +33,9 @@ test "every reply agrees with the model" (uploads: List<Upload>) {
   check_steps(uploads.map(upload => Step.file(upload)))
 }
 
-test "every reply agrees with the model while stations are added and moved" (taken: List<Step>) {
+test "every reply agrees with the model while stations move and readings are voided" (
+  taken: List<Step>,
+) {
   check_steps(taken)
 }
 

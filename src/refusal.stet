@@ -8,6 +8,8 @@ pub type Refusal =
   | bad_crew
   | bad_electrode
   | bad_potential
+  | bad_engineer
+  | bad_reason
   | unknown_station
   | unknown_reading
   | voided

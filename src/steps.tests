@@ -20,7 +20,10 @@ pub table Sample | electrode: Str | potential: Int {
 
 pub data Upload { site: Site, day: Day, crew: Crew, sample: Sample }
 
-pub type Step = place(Site, Meters) | file(Upload)
+// A drawn reading is seldom one that was stored, so `pick` chooses among those if there are any.
+pub data Target { upload: Upload, pick: u8? }
+
+pub type Step = place(Site, Meters) | file(Upload) | refile(Target) | void(Target)
 
 // A request, and the reply that the model gives it.
 pub data Exchange { request: Text, reply: Text }
@@ -28,25 +31,44 @@ pub data Exchange { request: Text, reply: Text }
 // These leave one site unregistered.
 pub const first_steps: List<Step> = [:place(:near, 0), :place(:far, 1)]
 
+fn entry_of(upload: Upload) -> Entry {
+  Entry {
+    day: upload.day,
+    crew: upload.crew.name.upper_ascii(),
+    electrode: upload.sample.electrode,
+    potential: upload.sample.potential,
+  }
+}
+
+fn entry_at(route: Route, target: Target) -> Entry {
+  stored = route.confirmed(target.upload.site.name.upper_ascii())
+  if target.pick is some(pick) and stored.size > 0 { return stored[Int(pick) % stored.size] }
+  entry_of(target.upload)
+}
+
+fn file(edit route: Route, site: Site, entry: Entry) -> Exchange {
+  Exchange {
+    request: "FILE {site.name} {entry.words()}",
+    reply: route.file(site.name.upper_ascii(), entry),
+  }
+}
+
+fn void(edit route: Route, site: Site, entry: Entry) -> Exchange {
+  Exchange {
+    request: "VOID {site.name} {entry.words()} kim A slip",
+    reply: route.void(site.name.upper_ascii(), entry),
+  }
+}
+
 pub fn take_step(edit route: Route, step: Step) -> Exchange {
   match step {
     :place(site, meters) => Exchange {
       request: "STATION {site.name} {meters}",
       reply: route.place(site.name.upper_ascii(), meters),
     }
-    :file(Upload { site, day, crew, sample }) => {
-      entry = Entry {
-        day,
-        crew: crew.name.upper_ascii(),
-        electrode: sample.electrode,
-        potential: sample.potential,
-      }
-
-      Exchange {
-        request: "FILE {site.name} {entry.words()}",
-        reply: route.file(site.name.upper_ascii(), entry),
-      }
-    }
+    :file(upload) => file(edit route, upload.site, entry_of(upload))
+    :refile(target) => file(edit route, target.upload.site, entry_at(route, target))
+    :void(target) => void(edit route, target.upload.site, entry_at(route, target))
   }
 }
 

@@ -1,8 +1,9 @@
 // The requests and replies as README.md words them, for the claims in protocol.stet. Keep them
 // apart from the functions that read and write the text, so that one slip can't change both.
 import time
+import ./audit { Voiding }
 import ./commands { Command }
-import ./desk { Placement, Position, Receipt, Station }
+import ./desk { Placement, Position, Receipt, Ruling, Station }
 import ./queries { Finding, Query }
 import ./readings { Electrode, Millivolts, Reading }
 import ./refusal { Refusal }
@@ -50,6 +51,8 @@ pub spec fn refusal(reason: Refusal) -> [u8] {
     :bad_crew => "ERR bad_crew\n"
     :bad_electrode => "ERR bad_electrode\n"
     :bad_potential => "ERR bad_potential\n"
+    :bad_engineer => "ERR bad_engineer\n"
+    :bad_reason => "ERR bad_reason\n"
     :unknown_station => "ERR unknown_station\n"
     :unknown_reading => "ERR unknown_reading\n"
     :voided => "ERR voided\n"
@@ -63,6 +66,13 @@ pub spec fn refusal(reason: Refusal) -> [u8] {
 pub spec fn receipt(given: Receipt) -> [u8] {
   opening: [u8] = if given.filing is :stored { "OK stored " } else { "OK duplicate " }
   opening + verdict(given.reading) + " " + status(given.status) + "\n"
+}
+
+pub spec fn ruling(given: Ruling) -> [u8] {
+  match given.amendment {
+    :voided => "OK voided " + status(given.status) + "\n"
+    :duplicate => "OK duplicate " + status(given.status) + "\n"
+  }
 }
 
 pub spec fn reading_line(date: time.Date, reading: Reading, standing: Status) -> [u8] {
@@ -98,8 +108,9 @@ pub spec fn listing(findings: [Finding]) -> [u8] {
   "OK " + signed_decimal(findings.size) + "\n" + findings.flat_map(finding_line)
 }
 
-// These words, in capitals, ask for this command if they arrive at `now`.
-pub spec fn is_command(words: [[u8]], now: Moment, command: Command) -> Bool {
+// These words, in capitals, ask for this command if they arrive at `now`. `typed` has them in the
+// case that they came in.
+pub spec fn is_command(words: [[u8]], typed: [[u8]], now: Moment, command: Command) -> Bool {
   match command {
     :place(name, position) =>
       words is ["STATION", station, meters] and station == name and parsed_int(meters) == position
@@ -110,7 +121,25 @@ pub spec fn is_command(words: [[u8]], now: Moment, command: Command) -> Bool {
       and used == electrode(reading.electrode)
       and parsed_int(millivolts) == reading.potential
       and today == time.date_of(now + 14h)
+    :void(name, voiding) => words is [_, station, day, crew, used, millivolts, ..]
+      and station == name
+      and time.parsed_date(day) == voiding.date
+      and crew == voiding.reading.crew
+      and used == electrode(voiding.reading.electrode)
+      and parsed_int(millivolts) == voiding.reading.potential
+      and words[0] == "VOID"
+      and is_signed_at(words, typed, 6, voiding)
+      and voiding.voided_at == now
   }
+}
+
+// The word at `at` is the voiding's engineer, and the rest are its reason.
+spec fn is_signed_at(words: [[u8]], typed: [[u8]], at: Int, voiding: Voiding) -> Bool {
+  words.get(at) == voiding.engineer and rest_after(typed, at) == voiding.reason
+}
+
+spec fn rest_after(typed: [[u8]], at: Int) -> [u8] {
+  if 0 <= at < typed.size { typed[at + 1..].join(" ") } else { "" }
 }
 
 pub spec fn is_query(words: [[u8]], query: Query) -> Bool {

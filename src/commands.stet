@@ -16,7 +16,7 @@ pub shared port Engine = state_machine.Machine<Desk, Command, Inquiry, Answer, R
 pub type Command =
   | place(name: Name, position: Position)
   | file(name: Name, date: time.Date, reading: Reading, today: time.Date)
-  | void(name: Name, voiding: Voiding)
+  | void(name: Name, voiding: Voiding)  // A correction is one command, so it's never half done.
 
 pub Command is Bytes
 

@@ -4,7 +4,7 @@ part snapshots
 import bytes { Bytes }
 import time
 import server/state_machine
-import ./audit { Voiding, has_voided }
+import ./audit { Voiding, has_voided, is_retry }
 import ./history { Filing, History }
 import ./names { Name }
 import ./readings { Reading }
@@ -156,25 +156,36 @@ pub fn Desk.file(
   Receipt { filing, reading, status: station.status }
 }
 
-pub type Amendment = voided | duplicate
+pub type Amendment = voided | corrected(Reading) | duplicate
 
 // What an engineer is told about a voiding. `status` is the station's now.
 pub data Ruling { amendment: Amendment, status: Status }
 
+// Voids a reading, and stores its correction if it has one.
 pub fn Desk.void(edit self, name: Name, voiding: Voiding) -> Ruling {
   edit station = @stations.get(name) else fail Refusal.unknown_station
   amendment = station.void(voiding)
   Ruling { amendment, status: station.status }
 }
 
-// Moves a reading from the history to the audit.
+// Moves a reading from the history to the audit. Nothing is rolled back, so every refusal has to
+// come before the first change.
 fn Station.void(edit self, voiding: Voiding) -> Amendment {
   Voiding { date, reading, .. } = voiding
-  if has_voided(@audit, date, reading) { return :duplicate }
+  if is_retry(@audit, voiding) { return :duplicate }
+  if has_voided(@audit, date, reading) { fail Refusal.voided }
   if not @history.has(date, reading) { fail Refusal.unknown_reading }
+
+  replacement = voiding.new_reading()
+  if replacement is some(corrected) {
+    if has_voided(@audit, date, corrected) { fail Refusal.voided }
+    if corrected == reading { fail Refusal.no_change }
+    if @history.is_full(@audit.size) { fail Refusal.too_many_readings }
+  }
 
   @history.remove(date, reading)
   @audit.push(voiding)
+  if replacement is some(corrected) { @history.insert(date, corrected) }
   @status = status_of(@history.surveys)
-  :voided
+  if replacement is some(corrected) { :corrected(corrected) } else { :voided }
 }

@@ -1,5 +1,6 @@
 import tasks
-import ./audit { Reason }
+import ./audit { Correction, Reason }
+import ./readings { Millivolts }
 
 type SurveyCount = Int where 0 <= it <= 400
 type CrewCount = Int where 1 <= it <= 400
@@ -25,7 +26,19 @@ fn add_station(edit state: Desk, name: Name, survey_count: SurveyCount, crew_cou
 
 fn longest_voiding(date: time.Date, reading: Reading) -> Voiding {
   reason = Reason.of("x".repeat(200)) else panic("200 letters make a reason")
-  Voiding { date, reading, engineer: long_name(0), reason, voided_at: date.start_of_day() }
+  Voiding {
+    date,
+    reading,
+    correction: none,
+    engineer: long_name(0),
+    reason,
+    voided_at: date.start_of_day(),
+  }
+}
+
+fn correcting(reading: Reading, potential: Millivolts) -> Voiding {
+  correction = Correction { electrode: reading.electrode, potential }
+  Voiding { ..longest_voiding(today, reading), correction }
 }
 
 // Voids one reading in every `step`, starting from the latest date.
@@ -53,6 +66,22 @@ test "a reading is voided once, and can't be filed again" {
 
   // That's so even if the clock has gone back.
   expect state.file("A", today, failure, each(today, time.Date.from_day_number(0))) fails :voided
+}
+
+test "a correction counts toward the limit, and is refused for that only after all else" {
+  failure = Reading { crew: "ANN", electrode: :cse, potential: -700 }
+  others = List.filled_by(history.max_readings - 2, i => Reading { ..failure, crew: long_name(i) })
+  var state = new()
+  _ = state.place("A", 0)
+  for reading in others { state.stations["A"].history.insert(today, reading) }
+  _ = state.file("A", today, failure, today)
+
+  second = Reading { ..failure, potential: -701 }
+  expect state.void("A", correcting(failure, -701)).amendment == :corrected(second)
+  expect state.void("A", correcting(second, -702)) fails :too_many_readings
+  expect state.void("A", correcting(second, -701)) fails :no_change
+  expect state.void("A", correcting(second, -700)) fails :voided
+  expect state.void("A", correcting(failure, -701)).amendment == :duplicate
 }
 
 // The engine reads a snapshot back row by row, even when memory is nearly full.

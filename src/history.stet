@@ -125,8 +125,8 @@ pub fn History.file(
   :stored
 }
 
-// Puts a crew's first reading for a date in its place.
-fn History.insert(edit self, date: time.Date, reading: Reading) {
+// Puts a crew's only reading for a date in its place.
+pub fn History.insert(edit self, date: time.Date, reading: Reading) {
   claim every day: time.Date {
     every other: Reading {
       @holds(day, other) == ((old self).holds(day, other) or (day == date and other == reading))

@@ -327,6 +327,38 @@ fn converse(connection: Str, exchanges: [(Str, Str)]) {
   }
 }
 
+fn correct_a_lost_sign() {
+  converse("a", [
+    ("STATION A 100", "OK added"),
+    ("FILE A 2026-03-02 N CSE 900", "OK stored 900 fail deficient 0/2"),
+    (
+      "correct a 2026-03-02 n cse 900 cse -900 kim Lost   minus sign",
+      "OK corrected -900 pass compliant",
+    ),
+    ("HISTORY A", "OK 1 100 compliant | 2026-03-02 N CSE -900 -900 pass compliant"),
+  ])
+}
+
+fn retry_and_correct_again() {
+  converse("a", [
+    ("FILE A 2026-03-02 N CSE 900", "ERR voided"),
+    ("FILE A 2026-03-02 N CSE -900", "OK duplicate -900 pass compliant"),
+    ("FILE A 2026-03-02 N CSE -910", "ERR conflict CSE -900"),
+    (
+      "CORRECT A 2026-03-02 N CSE -900 SSC -790 LEE Field book, p. 12",
+      "OK corrected -840 fail deficient 0/2",
+    ),
+    ("CORRECT A 2026-03-02 N CSE 900 CSE -900 LEE again", "OK duplicate deficient 0/2"),
+  ])
+}
+
+test "a correction stands like a filed reading, and no retry undoes it" {
+  with_server(() => {
+    correct_a_lost_sign()
+    retry_and_correct_again()
+  })
+}
+
 fn void_a_false_pass() {
   converse("b", [
     ("STATION B 200", "OK added"),
@@ -375,6 +407,36 @@ test "VOID blames its first wrong value, and has to match all of a reading's" {
       ("VOID B 2026-03-02 N SCE -90 KIM slip", "ERR unknown_reading"),
       ("VOID B 2026-03-02 N CSE -91 KIM slip", "ERR unknown_reading"),
       ("VOID B 2026-03-02 N CSE -90", "ERR bad_request"),
+    ])
+  })
+}
+
+fn refuse_corrections() {
+  converse("a", [
+    ("VOID B 2026-03-02 N CSE -90 KIM", "ERR bad_reason"),
+    ("VOID A 2026-03-02 N CSE 900 KIM slip", "ERR voided"),
+    ("CORRECT A 2026-03-02 N CSE 900 CSE -901 KIM slip", "ERR voided"),
+    ("CORRECT B 2026-03-02 N CSE -91 CSE -9000 KIM slip", "ERR unknown_reading"),
+    ("CORRECT B 2026-03-02 N CSE -9000 CSE -90 KIM slip", "ERR voided"),
+    ("CORRECT B 2026-03-02 N CSE -9000 CSE -9000 KIM slip", "ERR voided"),
+    ("CORRECT B 2026-03-02 N CSE -90 CSE -9000 KIM slip", "ERR voided"),
+    ("CORRECT B 2026-03-02 N CSE -90 CSE -90 KIM slip", "ERR no_change"),
+  ])
+}
+
+test "CORRECT gives the first refusal that applies" {
+  with_server(() => {
+    correct_a_lost_sign()
+    void_a_false_pass()
+    refuse_corrections()
+    converse("a", [
+      ("CORRECT Z 2026-03-02 N CSE x IRON x K!M", "ERR bad_potential"),
+      ("CORRECT Z 2026-03-02 N CSE -90 IRON x K!M", "ERR bad_electrode"),
+      ("CORRECT Z 2026-03-02 N CSE -90 CSE 100001 K!M", "ERR bad_potential"),
+      ("CORRECT Z 2026-03-02 N CSE -90 CSE -900 K!M", "ERR bad_engineer"),
+      ("CORRECT Z 2026-03-02 N CSE -90 CSE -900 KIM", "ERR bad_reason"),
+      ("CORRECT Z 2026-03-02 N CSE -90 CSE -900 KIM slip", "ERR unknown_station"),
+      ("CORRECT B 2026-03-02 N CSE -90 CSE -900", "ERR bad_request"),
     ])
   })
 }

@@ -66,8 +66,8 @@ pub fn file(edit entries: List<Entry>, entry: Entry) -> Text {
   "OK stored {entry.verdict()} {status(entries)}\n"
 }
 
-// `entries` has the readings that stand.
-data Post { meters: Int, entries: List<Entry> = [], voided: List<Entry> = [] }
+// `entries` has the readings that stand, and `voided` has each of the others with its correction.
+data Post { meters: Int, entries: List<Entry> = [], voided: Map<Entry, Entry?> = Map() }
 
 // Every station, by name. Each method returns the reply to its request.
 pub type Route { posts: Map<Text, Post> = Map() }
@@ -89,20 +89,30 @@ pub fn Route.file(edit self, name: Str, entry: Entry) -> Text {
   file(edit post.entries, entry)
 }
 
-pub fn Route.void(edit self, name: Str, entry: Entry) -> Text {
-  edit post = @posts.get(name) else return "ERR unknown_station\n"
-  if not post.entries.has(entry) and not post.voided.has(entry) { return "ERR unknown_reading\n" }
-  if post.voided.has(entry) { return "OK duplicate {status(post.entries)}\n" }
+// With `new`, this is CORRECT.
+pub fn Route.void(edit self, name: Str, entry: Entry, new: Entry?) -> Text {
+  if not @posts.has(name) { return "ERR unknown_station\n" }
+  if not @confirmed(name).has(entry) { return "ERR unknown_reading\n" }
+
+  edit post = @posts[name]
+  if post.voided.get(entry) is some(first) {
+    return if first == new { "OK duplicate {status(post.entries)}\n" } else { "ERR voided\n" }
+  }
+
+  if new is some(values) and post.voided.has(values) { return "ERR voided\n" }
+  if new == entry { return "ERR no_change\n" }
 
   post.entries.retain(each => each != entry)
-  post.voided.push(entry)
-  "OK voided {status(post.entries)}\n"
+  post.voided[entry] = new
+  values = new else return "OK voided {status(post.entries)}\n"
+  post.entries.push(values)
+  "OK corrected {values.verdict()} {status(post.entries)}\n"
 }
 
 // Returns every reading that the station has ever stored.
 pub fn Route.confirmed(self, name: Str) -> List<Entry> {
   post = @posts.get(name) else return []
-  post.entries + post.voided
+  post.entries + post.voided.keys()
 }
 
 pub fn Route.history(self, name: Str) -> Text {

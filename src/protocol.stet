@@ -1,6 +1,6 @@
 // Reads request lines and writes replies. README.md describes the protocol.
 import time
-import ./audit { Reason, Voiding }
+import ./audit { Correction, Reason, Voiding }
 import ./commands { Answer, Command }
 import ./desk { Position, Ruling, Station }
 import ./names { Name }
@@ -46,11 +46,34 @@ pub fn parse(line: [u8], now: Moment) -> Request? {
       :void(parse_station(name), Voiding {
         date: parse_date(date),
         reading: parse_reading(crew, electrode, potential),
+        correction: none,
         engineer: parse_engineer(engineer),
         reason: parse_reason(text, first_word: 7),
         voided_at: now,
       })
     )
+    [
+      "CORRECT",
+      name,
+      date,
+      crew,
+      electrode,
+      potential,
+      new_electrode,
+      new_potential,
+      engineer,
+      ..,
+    ] => :command(:void(parse_station(name), Voiding {
+      date: parse_date(date),
+      reading: parse_reading(crew, electrode, potential),
+      correction: Correction {
+        electrode: parse_electrode(new_electrode),
+        potential: parse_potential(new_potential),
+      },
+      engineer: parse_engineer(engineer),
+      reason: parse_reason(text, first_word: 9),
+      voided_at: now,
+    }))
     ["HISTORY", name] => :query(:history(parse_station(name)))
     ["DEFICIENT", from, to] => :query(:deficient(parse_position(from), parse_position(to)))
     else => none
@@ -110,6 +133,7 @@ pub fn format_answer(answer: Answer) -> Text {
 fn format_ruling(ruling: Ruling) -> Text {
   amendment = match ruling.amendment {
     :voided => "voided"
+    :corrected(reading) => "corrected {format_verdict(reading)}"
     :duplicate => "duplicate"
   }
 
@@ -191,6 +215,7 @@ pub fn format_refusal(reason: Refusal) -> Text {
     :unknown_station => "unknown_station"
     :unknown_reading => "unknown_reading"
     :voided => "voided"
+    :no_change => "no_change"
     :too_many_stations => "too_many_stations"
     :too_many_readings => "too_many_readings"
     :future_date => "future_date"

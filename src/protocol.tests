@@ -3,7 +3,7 @@ import ./commands
 import ./desk { Desk }
 import ./model
 import ./queries
-import ./steps { Exchange, Meters, Sample, Site, Step, Upload }
+import ./steps { Exchange, Meters, Sample, Site, Step, Target, Upload }
 
 fn reply_to(edit state: Desk, line: [u8]) -> Text {
   now = time.Date { year: 2027, month: 3, day: 1 }.start_of_day()
@@ -37,6 +37,20 @@ test "every reply agrees with the model while stations move and readings are voi
   taken: List<Step>,
 ) {
   check_steps(taken)
+}
+
+// With one reading to start from, these often retry each other, or ask for values that were voided.
+test "every reply agrees with the model while one reading is put right again and again" (
+  changes: List<(u8, Sample?)>,
+) {
+  upload = Upload { site: :near, day: 1, crew: :ann, sample: :cse_fail }
+  check_steps(
+    [Step.file(upload)] + changes.flat_map(((pick, sample)) => {
+      target = Target { upload, pick }
+      change = if sample is some(new) { Step.correct(target, new) } else { Step.void(target) }
+      [change, Step.file(Upload { ..upload, sample: Sample.all[Int(pick) / 7 % Sample.all.size] })]
+    })
+  )
 }
 
 test "any segment's listing agrees with the model" (

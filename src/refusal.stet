@@ -13,6 +13,7 @@ pub type Refusal =
   | unknown_station
   | unknown_reading
   | voided
+  | no_change
   | too_many_stations
   | too_many_readings
   | future_date

@@ -23,7 +23,12 @@ pub data Upload { site: Site, day: Day, crew: Crew, sample: Sample }
 // A drawn reading is seldom one that was stored, so `pick` chooses among those if there are any.
 pub data Target { upload: Upload, pick: u8? }
 
-pub type Step = place(Site, Meters) | file(Upload) | refile(Target) | void(Target)
+pub type Step =
+  | place(Site, Meters)
+  | file(Upload)
+  | refile(Target)
+  | void(Target)
+  | correct(Target, Sample)
 
 // A request, and the reply that the model gives it.
 pub data Exchange { request: Text, reply: Text }
@@ -56,7 +61,15 @@ fn file(edit route: Route, site: Site, entry: Entry) -> Exchange {
 fn void(edit route: Route, site: Site, entry: Entry) -> Exchange {
   Exchange {
     request: "VOID {site.name} {entry.words()} kim A slip",
-    reply: route.void(site.name.upper_ascii(), entry),
+    reply: route.void(site.name.upper_ascii(), entry, none),
+  }
+}
+
+fn correct(edit route: Route, site: Site, entry: Entry, sample: Sample) -> Exchange {
+  new = Entry { ..entry, electrode: sample.electrode, potential: sample.potential }
+  Exchange {
+    request: "CORRECT {site.name} {entry.words()} {new.electrode} {new.potential} kim A slip",
+    reply: route.void(site.name.upper_ascii(), entry, new),
   }
 }
 
@@ -69,6 +82,8 @@ pub fn take_step(edit route: Route, step: Step) -> Exchange {
     :file(upload) => file(edit route, upload.site, entry_of(upload))
     :refile(target) => file(edit route, target.upload.site, entry_at(route, target))
     :void(target) => void(edit route, target.upload.site, entry_at(route, target))
+    :correct(target, sample) =>
+      correct(edit route, target.upload.site, entry_at(route, target), sample)
   }
 }
 

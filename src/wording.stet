@@ -56,6 +56,7 @@ pub spec fn refusal(reason: Refusal) -> [u8] {
     :unknown_station => "ERR unknown_station\n"
     :unknown_reading => "ERR unknown_reading\n"
     :voided => "ERR voided\n"
+    :no_change => "ERR no_change\n"
     :too_many_stations => "ERR too_many_stations\n"
     :too_many_readings => "ERR too_many_readings\n"
     :future_date => "ERR future_date\n"
@@ -71,6 +72,7 @@ pub spec fn receipt(given: Receipt) -> [u8] {
 pub spec fn ruling(given: Ruling) -> [u8] {
   match given.amendment {
     :voided => "OK voided " + status(given.status) + "\n"
+    :corrected(reading) => "OK corrected " + verdict(reading) + " " + status(given.status) + "\n"
     :duplicate => "OK duplicate " + status(given.status) + "\n"
   }
 }
@@ -127,9 +129,14 @@ pub spec fn is_command(words: [[u8]], typed: [[u8]], now: Moment, command: Comma
       and crew == voiding.reading.crew
       and used == electrode(voiding.reading.electrode)
       and parsed_int(millivolts) == voiding.reading.potential
-      and words[0] == "VOID"
-      and is_signed_at(words, typed, 6, voiding)
       and voiding.voided_at == now
+      and match voiding.correction {
+        none => words[0] == "VOID" and is_signed_at(words, typed, 6, voiding)
+        some(new) => words is ["CORRECT", _, _, _, _, _, new_used, new_millivolts, ..]
+          and new_used == electrode(new.electrode)
+          and parsed_int(new_millivolts) == new.potential
+          and is_signed_at(words, typed, 8, voiding)
+      }
   }
 }
 

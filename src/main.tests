@@ -2,7 +2,8 @@
 // just after 09:00 UTC.
 import tasks
 import server/scenarios {
-  checkpoint, close, move_clock, power_loss, send_sigterm, set_disk_fault, start, wait, write_bytes,
+  checkpoint, close, kill, move_clock, power_loss, send_sigterm, set_disk_fault, start, wait,
+  write_bytes,
 }
 import ./model { Entry }
 import ./steps { Exchange, Step }
@@ -323,9 +324,12 @@ test "a segment lists its deficient stations along the route, with both ends inc
 // Sends each request in turn on one connection. " | " parts a reply's lines.
 fn converse(connection: Str, exchanges: [(Str, Str)]) {
   for (request, reply) in exchanges {
-    expect ask(connection, request).replace("\n", " | ") == reply
+    expect model.without_times(ask(connection, request)).replace("\n", " | ") == reply
   }
 }
+
+const lost_sign_line: Str =
+  "TIME KIM 2026-03-02 N CSE 900 900 fail corrected CSE -900 Lost minus sign"
 
 fn correct_a_lost_sign() {
   converse("a", [
@@ -336,10 +340,12 @@ fn correct_a_lost_sign() {
       "OK corrected -900 pass compliant",
     ),
     ("HISTORY A", "OK 1 100 compliant | 2026-03-02 N CSE -900 -900 pass compliant"),
+    ("AUDIT A", "OK 1 | {lost_sign_line}"),
   ])
 }
 
 fn retry_and_correct_again() {
+  second_line = "TIME LEE 2026-03-02 N CSE -900 -900 pass corrected SSC -790 Field book, p. 12"
   converse("a", [
     ("FILE A 2026-03-02 N CSE 900", "ERR voided"),
     ("FILE A 2026-03-02 N CSE -900", "OK duplicate -900 pass compliant"),
@@ -349,6 +355,7 @@ fn retry_and_correct_again() {
       "OK corrected -840 fail deficient 0/2",
     ),
     ("CORRECT A 2026-03-02 N CSE 900 CSE -900 LEE again", "OK duplicate deficient 0/2"),
+    ("AUDIT A", "OK 2 | {lost_sign_line} | {second_line}"),
   ])
 }
 
@@ -390,6 +397,39 @@ fn void_a_survey_between_two() {
 
 test "a voided survey no longer comes between two others" { with_server(void_a_survey_between_two) }
 
+fn void_both_crews() {
+  first_line = "TIME KIM 2026-01-05 S SCE -779 -849 fail voided Dry electrode"
+  second_line = "TIME KIM 2026-01-05 N SCE -780 -850 pass voided Broken lead"
+  converse("d", [
+    ("STATION D 400", "OK added"),
+    ("AUDIT D", "OK 0"),
+    ("FILE D 2026-01-05 N SCE -780", "OK stored -850 pass compliant"),
+    ("FILE D 2026-01-05 S SCE -779", "OK stored -849 fail deficient 0/2"),
+    ("VOID D 2026-01-05 S SCE -779 KIM Dry electrode", "OK voided compliant"),
+    ("VOID D 2026-01-05 N SCE -780 KIM Broken lead", "OK voided unsurveyed"),
+    ("HISTORY D", "OK 0 400 unsurveyed"),
+    ("AUDIT D", "OK 2 | {first_line} | {second_line}"),
+  ])
+}
+
+test "an audit is in the order of the voidings, and a station can lose all of its surveys" {
+  with_server(void_both_crews)
+}
+
+test "a retry leaves the first time, and a move leaves the audit" {
+  with_server(() => {
+    void_both_crews()
+    first = ask("a", "AUDIT D")
+    move_clock(each(-48h, 48h))
+    converse("a", [
+      ("VOID D 2026-01-05 S SCE -779 LEE again", "OK duplicate unsurveyed"),
+      ("STATION D 5", "OK moved"),
+    ])
+
+    expect ask("a", "audit d") == first
+  })
+}
+
 test "VOID blames its first wrong value, and has to match all of a reading's" {
   with_server(() => {
     void_a_false_pass()
@@ -414,6 +454,8 @@ test "VOID blames its first wrong value, and has to match all of a reading's" {
 fn refuse_corrections() {
   converse("a", [
     ("VOID B 2026-03-02 N CSE -90 KIM", "ERR bad_reason"),
+    ("AUDIT Z!", "ERR bad_station"),
+    ("AUDIT Z", "ERR unknown_station"),
     ("VOID A 2026-03-02 N CSE 900 KIM slip", "ERR voided"),
     ("CORRECT A 2026-03-02 N CSE 900 CSE -901 KIM slip", "ERR voided"),
     ("CORRECT B 2026-03-02 N CSE -91 CSE -9000 KIM slip", "ERR unknown_reading"),
@@ -460,6 +502,40 @@ test "a reason has 1 to 200 printable characters, once its gaps are single space
     // The listener mustn't take a connection's first line for a web browser's.
     reason = each("~", "x".repeat(200), "!" + "x \t ".repeat(100), "/ HTTP/1.1")
     expect ask("first", "{request} {reason}") == "OK voided deficient 1/2 CSE"
+    expect ask("a", "AUDIT B").ends_with(" fail voided {reason.replace(" \t ", " ").trim_end()}")
+  })
+}
+
+fn records(connection: Str) -> List<Text> {
+  ["A", "B", "C", "D"].flat_map(name => [
+    ask(connection, "HISTORY {name}"),
+    ask(connection, "AUDIT {name}"),
+  ])
+}
+
+test "histories and audits are the same after a kill and after a clean stop, times and all" {
+  with_server(() => {
+    correct_a_lost_sign()
+    retry_and_correct_again()
+    void_a_false_pass()
+    void_a_survey_between_two()
+    void_both_crews()
+    refuse_corrections()
+    before = records("before")
+
+    for ending in ["kill", "stop"] {
+      wait(5s)
+      if ending == "kill" { kill() } else { send_sigterm() }
+      start([])
+      expect records(ending) == before
+      converse(ending, [
+        ("FILE D 2026-01-05 S SCE -779", "ERR voided"),
+        (
+          "DEFICIENT 0 1000",
+          "OK 2 | A 100 2026-03-02 deficient 0/2 | B 200 2026-03-02 deficient 0/2",
+        ),
+      ])
+    }
   })
 }
 
@@ -496,7 +572,7 @@ type Action = request(Step) | shutdown | power_failure
 type Actions = List<Action> where it.size <= 12
 
 fn check(connection: Str, exchange: Exchange) {
-  expect ask(connection, exchange.request) == exchange.reply.trim_end()
+  expect model.without_times(ask(connection, exchange.request)) == exchange.reply.trim_end()
 }
 
 test "the server agrees with the model, wherever its restarts fall" (actions: Actions) {

@@ -66,8 +66,12 @@ pub fn file(edit entries: List<Entry>, entry: Entry) -> Text {
   "OK stored {entry.verdict()} {status(entries)}\n"
 }
 
-// `entries` has the readings that stand, and `voided` has each of the others with its correction.
-data Post { meters: Int, entries: List<Entry> = [], voided: Map<Entry, Entry?> = Map() }
+data Post {
+  meters: Int,
+  entries: List<Entry> = [],           // the readings that stand
+  voided: Map<Entry, Entry?> = Map(),  // the others, each with its correction
+  audit: Text = "",
+}
 
 // Every station, by name. Each method returns the reply to its request.
 pub type Route { posts: Map<Text, Post> = Map() }
@@ -89,8 +93,15 @@ pub fn Route.file(edit self, name: Str, entry: Entry) -> Text {
   file(edit post.entries, entry)
 }
 
-// With `new`, this is CORRECT.
-pub fn Route.void(edit self, name: Str, entry: Entry, new: Entry?) -> Text {
+// With `new`, this is CORRECT. The audit has TIME in place of each time.
+pub fn Route.void(
+  edit self,
+  name: Str,
+  entry: Entry,
+  new: Entry?,
+  engineer: Str,
+  reason: Str,
+) -> Text {
   if not @posts.has(name) { return "ERR unknown_station\n" }
   if not @confirmed(name).has(entry) { return "ERR unknown_reading\n" }
 
@@ -104,6 +115,14 @@ pub fn Route.void(edit self, name: Str, entry: Entry, new: Entry?) -> Text {
 
   post.entries.retain(each => each != entry)
   post.voided[entry] = new
+  change = if new is some(values) {
+    "corrected {values.electrode} {values.potential}"
+  } else {
+    "voided"
+  }
+
+  post.audit.add("TIME {engineer} {entry.words()} {entry.verdict()} {change} {reason}\n")
+
   values = new else return "OK voided {status(post.entries)}\n"
   post.entries.push(values)
   "OK corrected {values.verdict()} {status(post.entries)}\n"
@@ -118,6 +137,21 @@ pub fn Route.confirmed(self, name: Str) -> List<Entry> {
 pub fn Route.history(self, name: Str) -> Text {
   post = @posts.get(name) else return "ERR unknown_station\n"
   history(post.meters, post.entries)
+}
+
+pub fn Route.audit(self, name: Str) -> Text {
+  post = @posts.get(name) else return "ERR unknown_station\n"
+  "OK {post.voided.size}\n{post.audit}"
+}
+
+// Returns a reply with TIME in place of each time, all of which are just after a scene's start.
+pub fn without_times(reply: Str) -> Text {
+  reply.split('\n')
+    .map(line => {
+      is_timed = line.starts_with("2027-03-01T09:") and line.get(19) == 'Z'
+      if is_timed { "TIME{line[20..]}" } else { "{line}" }
+    })
+    .join("\n")
 }
 
 pub fn Route.deficient(self, one_end: Int, other_end: Int) -> Text {

@@ -2,9 +2,9 @@
 import time
 import ./audit { Correction, Reason, Voiding }
 import ./commands { Answer, Command }
-import ./desk { Position, Ruling, Station }
+import ./desk { Position, Ruling }
 import ./names { Name }
-import ./queries { Finding, Query, Report }
+import ./queries { Finding, Query, Report, StationHistory }
 import ./readings { Electrode, Millivolts, Reading }
 import ./refusal { Refusal }
 import ./surveys { Status }
@@ -75,6 +75,7 @@ pub fn parse(line: [u8], now: Moment) -> Request? {
       voided_at: now,
     }))
     ["HISTORY", name] => :query(:history(parse_station(name)))
+    ["AUDIT", name] => :query(:audit(parse_station(name)))
     ["DEFICIENT", from, to] => :query(:deficient(parse_position(from), parse_position(to)))
     else => none
   }
@@ -142,24 +143,26 @@ fn format_ruling(ruling: Ruling) -> Text {
 
 pub fn format_report(report: Report) -> Text {
   claim if report is :history(some(station)) { result == wording.history(station) }
-  claim if report is :history(none) { result == wording.refusal(:unknown_station) }
+  claim if report is :audit(some(lines)) { result == wording.audit(lines) }
+  claim if report is :history(none) | :audit(none) { result == wording.refusal(:unknown_station) }
   claim if report is :deficient(findings) { result == wording.listing(findings) }
 
   match report {
     :history(some(station)) => format_history(station)
-    :history(none) => format_refusal(:unknown_station)
+    :audit(some(lines)) => format_audit(lines)
+    :history(none) | :audit(none) => format_refusal(:unknown_station)
     :deficient(findings) => format_findings(findings)
   }
 }
 
 // Each reading's line ends with the status that its survey left the station in.
-fn format_history(station: Station) -> Text {
+fn format_history(station: StationHistory) -> Text {
   claim result == wording.history(station)
 
-  var reply =
-    "OK {station.history.reading_count()} {station.position} {format_status(station.status)}\n"
-  var status = Status.unsurveyed
   past = station.history.surveys
+  standing = format_status(surveys.status_of(past))
+  var reply = "OK {station.history.reading_count()} {station.position} {standing}\n"
+  var status = Status.unsurveyed
   for at, survey in past {
     // The surveys so far are written, and the status is the one that they give.
     invariant status == surveys.status_by_rule(past, at)
@@ -182,6 +185,28 @@ fn format_history(station: Station) -> Text {
   }
 
   reply
+}
+
+fn format_audit(lines: [Voiding]) -> Text {
+  claim result == wording.audit(lines)
+
+  var reply = "OK {lines.size}\n"
+  for line in lines { reply.add(format_voiding(line)) }
+  reply
+}
+
+fn format_voiding(line: Voiding) -> Text {
+  claim result == wording.audit_line(line)
+
+  voided_at = time.Timestamp.of(line.voided_at).format_fixed(0)
+  reading = line.reading
+  taken = "{line.date} {reading.crew} {format_measurement(reading)} {format_verdict(reading)}"
+  change = match line.new_reading() {
+    none => "voided"
+    some(corrected) => "corrected {format_measurement(corrected)}"
+  }
+
+  "{voided_at} {line.engineer} {taken} {change} {line.reason}\n"
 }
 
 fn format_findings(findings: [Finding]) -> Text {

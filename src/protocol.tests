@@ -6,7 +6,7 @@ import ./queries
 import ./steps { Exchange, Meters, Sample, Site, Step, Target, Upload }
 
 fn reply_to(edit state: Desk, line: [u8]) -> Text {
-  now = time.Date { year: 2027, month: 3, day: 1 }.start_of_day()
+  now = time.Date { year: 2027, month: 3, day: 1 }.start_of_day() + 9h
   {
     match parse(line, now) else return "not a request" {
       :command(command) => format_answer(commands.execute(edit state, command))
@@ -18,7 +18,7 @@ fn reply_to(edit state: Desk, line: [u8]) -> Text {
 }
 
 fn check(edit state: Desk, exchange: Exchange) {
-  expect reply_to(edit state, exchange.request) == exchange.reply
+  expect model.without_times(reply_to(edit state, exchange.request)) == exchange.reply
 }
 
 fn check_steps(taken: [Step]) {
@@ -87,4 +87,34 @@ test "any bytes in place of one word get a reply of one line" (junk: List<u8>) {
     "FILE TS-1 2027-01-01 ANN CSE -900".words().map(word => copy word.bytes)
   words[each(0..6)] = junk
   expect reply_to(edit state, words.join(" ")).lines().size == 1
+}
+
+test "any bytes in place of one word of a correction add at most one printable line to the audit" (
+  junk: List<u8>,
+) {
+  var state = desk.new()
+  _ = reply_to(edit state, "STATION TS-1 0")
+  _ = reply_to(edit state, "FILE TS-1 2027-01-01 ANN CSE 900")
+
+  var words: List<List<u8>> =
+    "CORRECT TS-1 2027-01-01 ANN CSE 900 CSE -900 KIM slip".words().map(word => copy word.bytes)
+  words[each(0..10)] = junk
+  reply = reply_to(edit state, words.join(" "))
+  expect reply.lines().size == 1
+
+  shown = reply_to(edit state, "AUDIT TS-1")
+  expect shown.lines().size == if reply.starts_with("OK") { 2 } else { 1 }
+  expect shown.bytes.all(c => c is ' '..='~' | '\n')
+}
+
+test "an audit's time is in UTC, without the fraction of a second" {
+  var state = desk.new()
+  now = time.parse("2027-01-07T14:20:05.999+01:00") else panic("that's a time")
+  for line in ["STATION A 0", "FILE A 2027-01-01 N CSE 9", "VOID A 2027-01-01 N CSE 9 KIM slip"] {
+    :command(command) = parse(line, now) else panic("that's a command")
+    _ = commands.execute(edit state, command)
+  }
+
+  expect reply_to(edit state, "AUDIT A")
+    == "OK 1\n2027-01-07T13:20:05Z KIM 2027-01-01 N CSE 9 9 fail voided slip\n"
 }

@@ -1,13 +1,20 @@
 // The questions that engineers ask. They only read the desk, so they aren't logged.
 import time
+import ./audit { Voiding }
 import ./desk { Desk, Position, Station }
 import ./history { History }
 import ./names { Name }
 import ./surveys { Status }
 
-pub type Query = history(name: Name) | deficient(one_end: Position, other_end: Position)
+pub type Query =
+  | history(name: Name)
+  | audit(name: Name)
+  | deficient(one_end: Position, other_end: Position)
 
-pub type Report = history(Station?) | deficient(List<Finding>)
+pub type Report = history(StationHistory?) | audit(List<Voiding>?) | deficient(List<Finding>)
+
+// This isn't a whole Station, since HISTORY reserves no memory for a copy of the audit.
+pub data StationHistory { position: Position, history: History }
 
 pub data Finding { name: Name, position: Position, last_survey: time.Date, status: Status }
 
@@ -31,6 +38,7 @@ pub fn look_up_if_fits(state: Desk, inquiry: Inquiry) -> Outcome {
 
   line_count = match inquiry.query {
     :history(name) => state.stations.get(name)?.history.reading_count() else 0
+    :audit(name) => state.stations.get(name)?.audit.size else 0
     :deficient(one_end, other_end) =>
       state.stations.count((_, station) => is_listed(station, one_end, other_end))
   }
@@ -46,7 +54,8 @@ pub fn look_up_if_fits(state: Desk, inquiry: Inquiry) -> Outcome {
 spec fn lines_in(report: Report) -> Int {
   match report {
     :history(some(station)) => station.history.surveys.sum(survey => survey.readings.size)
-    :history(none) => 0
+    :audit(some(lines)) => lines.size
+    :history(none) | :audit(none) => 0
     :deficient(findings) => findings.size
   }
 }
@@ -55,9 +64,15 @@ pub fn look_up(state: Desk, query: Query) -> Report {
   // A panic here would end the server.
   claim never panics
 
-  // A history is that of the station that was named, if there is one.
+  // A history or an audit is that of the station that was named, if there is one.
   claim if query is :history(name) {
-    result is :history(found) and found == state.stations.get(name)
+    result is :history(found)
+      and found?.position == state.position_of(name)
+      and found?.history == state.stations.get(name)?.history
+  }
+
+  claim if query is :audit(name) {
+    result is :audit(found) and found == state.stations.get(name)?.audit
   }
 
   // **Segments.** A listing has each deficient station between the two ends that were asked about,
@@ -73,7 +88,9 @@ pub fn look_up(state: Desk, query: Query) -> Report {
   }
 
   match query {
-    :history(name) => :history(state.stations.get(name))
+    :history(name) => :history(state.stations.get(name)
+      .map(station => StationHistory { position: station.position, history: station.history }))
+    :audit(name) => :audit(state.stations.get(name)?.audit)
     :deficient(one_end, other_end) => :deficient(deficient_between(state, one_end, other_end))
   }
 }

@@ -61,15 +61,15 @@ fn file(edit route: Route, site: Site, entry: Entry) -> Exchange {
 fn void(edit route: Route, site: Site, entry: Entry) -> Exchange {
   Exchange {
     request: "VOID {site.name} {entry.words()} kim A slip",
-    reply: route.void(site.name.upper_ascii(), entry, none),
+    reply: route.void(site.name.upper_ascii(), entry, none, "KIM", "A slip"),
   }
 }
 
 fn correct(edit route: Route, site: Site, entry: Entry, sample: Sample) -> Exchange {
   new = Entry { ..entry, electrode: sample.electrode, potential: sample.potential }
   Exchange {
-    request: "CORRECT {site.name} {entry.words()} {new.electrode} {new.potential} kim A slip",
-    reply: route.void(site.name.upper_ascii(), entry, new),
+    request: "CORRECT {site.name} {entry.words()} {new.electrode} {new.potential} lee Field  book",
+    reply: route.void(site.name.upper_ascii(), entry, new, "LEE", "Field book"),
   }
 }
 
@@ -101,5 +101,10 @@ pub fn overview(route: Route) -> List<Exchange> {
     reply: route.history(site.name.upper_ascii()),
   })
 
-  histories + [segment(route, 0, 1), segment(route, 0, route_end)]
+  audits = Site.all.map(site => Exchange {
+    request: "AUDIT {site.name}",
+    reply: route.audit(site.name.upper_ascii()),
+  })
+
+  histories + audits + [segment(route, 0, 1), segment(route, 0, route_end)]
 }

@@ -12,8 +12,8 @@ import ./wording
 
 const max_line_size = 1024
 
-// So few lines need under 64 KB, which the listener grants without a wait.
-const short_report_lines = 120
+// This is under 64 KB, which the listener grants without a wait.
+const short_report_memory = 60 << 10
 
 pub const options: listener.Options = listener.Options { shutdown_timeout: 30s }
 
@@ -118,6 +118,7 @@ fn run_command(take command: Command) -> Answer { state_machine.execute(Engine, 
 // A report's copy of the records and its text take this much, as measured with the longest names.
 table memory_per_line(query: Query) -> Int {
   :history(_)      => 512
+  :audit(_)        => 1536
   :deficient(_, _) => 320
 }
 
@@ -129,7 +130,7 @@ fn fetch_report(edit connection: listener.Connection, query: Query) -> Report {
       and size >= inquiry.max_lines * memory_per_line(query)
   }
 
-  var max_lines = short_report_lines
+  var max_lines = short_report_memory / memory_per_line(query)
   loop {
     connection.reserve_memory(max_lines * memory_per_line(query))
     match take state_machine.look_up(Engine, Inquiry { query, max_lines }) {

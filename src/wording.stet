@@ -3,8 +3,8 @@
 import time
 import ./audit { Voiding }
 import ./commands { Command }
-import ./desk { Placement, Position, Receipt, Ruling, Station }
-import ./queries { Finding, Query }
+import ./desk { Placement, Position, Receipt, Ruling }
+import ./queries { Finding, Query, StationHistory }
 import ./readings { Electrode, Millivolts, Reading }
 import ./refusal { Refusal }
 import ./surveys { Status, Survey, status_by_rule }
@@ -90,15 +90,30 @@ pub spec fn survey_lines(past: [Survey], count: Int) -> [u8] {
   )
 }
 
-pub spec fn history_heading(station: Station) -> [u8] {
+pub spec fn history_heading(station: StationHistory) -> [u8] {
   past = station.history.surveys
   count = signed_decimal(past.sum(survey => survey.readings.size))
   standing = status(status_by_rule(past, past.size))
   "OK " + count + " " + signed_decimal(station.position) + " " + standing + "\n"
 }
 
-pub spec fn history(station: Station) -> [u8] {
+pub spec fn history(station: StationHistory) -> [u8] {
   history_heading(station) + survey_lines(station.history.surveys, station.history.surveys.size)
+}
+
+pub spec fn audit_line(line: Voiding) -> [u8] {
+  who = time.timestamp_text(time.seconds_and_nanos(line.voided_at).0, "", 0) + " " + line.engineer
+  taken = time.date_text(line.date) + " " + line.reading.crew + " " + measurement(line.reading)
+  change: [u8] = match line.correction {
+    none => "voided"
+    some(new) => "corrected " + electrode(new.electrode) + " " + signed_decimal(new.potential)
+  }
+
+  who + " " + taken + " " + verdict(line.reading) + " " + change + " " + line.reason + "\n"
+}
+
+pub spec fn audit(lines: [Voiding]) -> [u8] {
+  "OK " + signed_decimal(lines.size) + "\n" + lines.flat_map(audit_line)
 }
 
 pub spec fn finding_line(finding: Finding) -> [u8] {
@@ -152,6 +167,7 @@ spec fn rest_after(typed: [[u8]], at: Int) -> [u8] {
 pub spec fn is_query(words: [[u8]], query: Query) -> Bool {
   match query {
     :history(name) => words is ["HISTORY", station] and station == name
+    :audit(name) => words is ["AUDIT", station] and station == name
     :deficient(one_end, other_end) => words is ["DEFICIENT", from, to]
       and parsed_int(from) == one_end
       and parsed_int(to) == other_end

@@ -88,8 +88,10 @@ pub fn look_up(state: Desk, query: Query) -> Report {
   }
 
   match query {
-    :history(name) => :history(state.stations.get(name)
-      .map(station => StationHistory { position: station.position, history: station.history }))
+    :history(name) => {
+      station = state.stations.get(name) else return :history(none)
+      :history(StationHistory { position: station.position, history: station.history })
+    }
     :audit(name) => :audit(state.stations.get(name)?.audit)
     :deficient(one_end, other_end) => :deficient(deficient_between(state, one_end, other_end))
   }

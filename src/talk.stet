@@ -118,7 +118,7 @@ fn run_command(take command: Command) -> Answer { state_machine.execute(Engine, 
 // A report's copy of the records and its text take this much, as measured with the longest names.
 table memory_per_line(query: Query) -> Int {
   :history(_)      => 512
-  :audit(_)        => 1536
+  :audit(_)        => 1280
   :deficient(_, _) => 320
 }
 

@@ -155,3 +155,80 @@ test "however a connection is ended, its client gets just the replies to its req
     expect heard == replies.first_items(due).join("")
   })
 }
+
+const slip: Entry = Entry { day: 1, crew: "ANN", electrode: "CSE", potential: 900 }
+
+fn correct_slip(connection: Str, potential: Int) -> Text {
+  ask(connection, "CORRECT TS-1 {slip.words()} CSE {potential} KIM Lost sign")
+}
+
+// The history and the audit, once the slip has been corrected.
+fn corrected_records(potential: Int) -> (Text, Text) {
+  line = "TIME KIM {slip.words()} 900 fail corrected CSE {potential} Lost sign"
+  (model.history(500, [Entry { ..slip, potential }]), "OK 1\n{line}\n")
+}
+
+fn records(connection: Str) -> (Text, Text) {
+  (ask(connection, "HISTORY TS-1"), model.without_times(ask(connection, "AUDIT TS-1")))
+}
+
+test "when engineers correct one reading at once as its crew retries, just one correction is made" {
+  with_station(() => {
+    expect file("crew", slip) == "OK stored"
+    (first, second, retry, seen) = simulate(
+      only: [],
+      () => tasks.all(
+        () => correct_slip("kim", -900),
+        () => correct_slip("lee", -950),
+        () => file("crew", slip),
+        () => ask("auditor", "HISTORY TS-1"),
+      ),
+    )
+
+    (winner, potential, loser) = if first.starts_with("OK") {
+      (first, -900, second)
+    } else {
+      (second, -950, first)
+    }
+
+    expect winner == "OK corrected {potential} pass compliant\n" and loser == "ERR voided\n"
+    expect retry is "OK duplicate" | "ERR voided"
+    expect seen == model.history(500, [slip]) or seen == corrected_records(potential).0
+    expect records("last") == corrected_records(potential)
+  })
+}
+
+test "whatever fails, a correction is whole or not made, and sending it again makes it once" {
+  with_station(() => {
+    expect file("crew", slip) == "OK stored"
+    (reply, _) =
+      simulate(() => tasks.all(() => correct_slip("kim", -900), () => file("crew", slip)))
+
+    found = records("after")
+    if reply.starts_with("OK") or found == corrected_records(-900) {
+      expect found == corrected_records(-900)
+      expect correct_slip("after", -900) == "OK duplicate compliant\n"
+    } else {
+      expect found == (model.history(500, [slip]), "OK 0\n")
+      expect correct_slip("after", -900) == "OK corrected -900 pass compliant\n"
+    }
+
+    power_loss()
+    start([])
+    expect records("last") == corrected_records(-900)
+  })
+}
+
+test "whatever fails as a shutdown takes its snapshot, a voided reading stays voided" {
+  with_station(() => {
+    expect file("crew", slip) == "OK stored"
+    expect correct_slip("kim", -900) == "OK corrected -900 pass compliant\n"
+    simulate(() => {
+      send_sigterm()
+      start([])
+    })
+
+    expect file("last", slip) == "ERR voided"
+    expect records("last") == corrected_records(-900)
+  })
+}

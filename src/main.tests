@@ -513,6 +513,32 @@ fn records(connection: Str) -> List<Text> {
   ])
 }
 
+test "a voiding that doesn't fit on the disk changes nothing, and one that isn't synced can be retried" {
+  with_server(() => {
+    void_a_false_pass()
+    before = records("a")
+    request = each(
+      "VOID B 2026-03-02 N CSE -90 KIM slip",
+      "CORRECT B 2026-03-02 N CSE -90 CSE -91 KIM slip",
+    )
+    if each(true, false) {
+      set_disk_fault(:full)
+      expect ask("a", request) == "ERR no_room"
+      expect records("a") == before
+    } else {
+      set_disk_fault(:error)
+      expect ask("a", request) == "ERR try_again"
+    }
+
+    set_disk_fault(:ok)
+    wait(10s)
+    expect ask("b", request).starts_with("OK")
+    power_loss()
+    start([])
+    expect ask("c", "AUDIT B").starts_with("OK 2\n")
+  })
+}
+
 test "histories and audits are the same after a kill and after a clean stop, times and all" {
   with_server(() => {
     correct_a_lost_sign()

@@ -3,6 +3,7 @@
 import exec
 import net
 import streams
+import tasks
 import time
 
 pub type Client { socket: net.Conn, lines: streams.LineReader }
@@ -11,7 +12,7 @@ pub fn Client.new(port: net.Port) -> Client {
   Client { socket: net.connect("127.0.0.1", port), lines: streams.LineReader.new(1024) }
 }
 
-fn Client.next_line(edit self) -> Text {
+pub fn Client.next_line(edit self) -> Text {
   if not @socket.next_line(edit @lines) { panic("the server closed the connection") }
   @lines.line().utf8_lossy()
 }
@@ -38,6 +39,25 @@ pub fn Client.check(edit self, request: Str, expected: Str) {
 pub fn name(number: Int) -> Text { number.zero_pad(64) }
 
 pub fn date(day: Int) -> time.Date { time.Date.from_day_number(day) }
+
+pub const longest_reason: Text = "x".repeat(200)
+
+// Leaves a station with `count` of the longest audit lines and no standing reading. Each of 200
+// crews has one reading corrected again and again, and then voided.
+pub fn give_long_audit(port: net.Port, station: Str, count: Int) {
+  _ = tasks.map_index(200, crew => {
+    var client = Client(port)
+    reading = "{station} {date(0)} {name(crew)} ZINC"
+    signature = "{name(crew)} {longest_reason}"
+    last = -100_000 + count / 200 - 1
+    client.check("FILE {reading} -100000", "OK stored")
+    for potential in -100_000..last {
+      client.check("CORRECT {reading} {potential} ZINC {potential + 1} {signature}", "OK corrected")
+    }
+
+    client.check("VOID {reading} {last} {signature}", "OK voided")
+  })
+}
 
 pub fn start_server(port: net.Port, settings: List<exec.EnvVar> = []) -> exec.Child {
   program = Env.get("PROGRAM") else panic("PROGRAM isn't set")

@@ -1,0 +1,59 @@
+// Voids and corrects readings at full stations on the built server, and checks the longest audit
+// before and after each kind of restart. The test runner sets PROGRAM and PORT.
+import exec
+import net
+import settings
+import tasks
+import ./harness { Client, give_long_audit, longest_reason, start_server, stop_cleanly }
+
+const reading_count = 20_000
+const connection_count = 200
+
+// Station E gets a pass from each of 20,000 crews, and the first is then voided.
+fn void_at_full_station(port: net.Port) {
+  var client = Client(port)
+  client.check("STATION E 0", "OK added")
+  _ = tasks.map_index(connection_count, first => {
+    var crews = Client(port)
+    for crew in first + 1..=reading_count by connection_count {
+      crews.check("FILE E 2026-01-05 C{crew} CSE -900", "OK stored")
+    }
+  })
+
+  client.check("CORRECT E 2026-01-05 C1 CSE -900 CSE -800 KIM slip", "ERR too_many_readings")
+  client.check("VOID E 2026-01-05 C1 CSE -900 KIM slip", "OK voided compliant")
+}
+
+fn check_full(port: net.Port) -> List<Text> {
+  var client = Client(port)
+  client.check("FILE E 2026-01-05 C1 CSE -800", "ERR too_many_readings")
+  client.check("FILE E 2026-01-05 C1 CSE -900", "ERR voided")
+  client.check("FILE F 2026-01-05 C1 CSE -900", "ERR too_many_readings")
+  client.check("HISTORY F", "OK 0 0 unsurveyed")
+
+  client.check("AUDIT F", "OK {reading_count}")
+  lines = List.filled_by(reading_count, _ => client.next_line())
+  if Set.of(lines).size != reading_count or not lines.all(line => line.ends_with(longest_reason)) {
+    panic("the audit has a wrong line")
+  }
+
+  lines
+}
+
+fn main() {
+  port = settings.port("PORT") else panic("PORT isn't set")
+  first = start_server(port)
+  void_at_full_station(port)
+  var client = Client(port)
+  client.check("STATION F 0", "OK added")
+  give_long_audit(port, "F", reading_count)
+  audit = check_full(port)
+  _ = exec.stop(first, :kill, 10s)
+
+  // The first of these starts replays the log, and the second loads a snapshot of everything.
+  for _ in 0..2 {
+    server = start_server(port)
+    if check_full(port) != audit { panic("a restart changed the audit") }
+    stop_cleanly(server)
+  }
+}

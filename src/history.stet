@@ -250,8 +250,10 @@ fn History.find(self, date: time.Date, crew: Str) -> Reading? {
     if reading.crew == crew and @holds(date, reading) { result == reading }
   }
 
-  survey = try @surveys.first_where(each => each.date == date)
-  try survey.readings.first_where(each => each.crew == crew)
+  // These are binary searches, since a restart looks for every reading that's in an audit.
+  survey = try @surveys.get(@surveys.partition_point(each => each.date < date))
+  found = try survey.readings.get(survey.readings.partition_point(each => each.crew < crew))
+  if survey.date == date and found.crew == crew { found } else { none }
 }
 
 spec fn hold_the_same(a: History, b: History) -> Bool {

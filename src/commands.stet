@@ -31,21 +31,70 @@ spec fn files(command: Command, name: Name, date: time.Date, reading: Reading) -
   command is :file(station, day, filed, _) and station == name and day == date and filed == reading
 }
 
+spec fn voids(command: Command, name: Name, date: time.Date, reading: Reading) -> Bool {
+  command is :void(station, voiding)
+    and station == name
+    and voiding.date == date
+    and voiding.reading == reading
+}
+
+// The command gives this reading in place of one that stands.
+spec fn corrects_to(
+  command: Command,
+  was: Desk,
+  name: Name,
+  date: time.Date,
+  reading: Reading,
+) -> Bool {
+  command is :void(station, voiding)
+    and station == name
+    and was.holds(name, voiding.date, voiding.reading)
+    and desk.is_correction_to(voiding, date, reading)
+}
+
 pub fn execute(edit state: Desk, command: Command) -> Answer {
   // A panic here would end the server. The exception is a count of readings that overflows an Int,
   // which would take more of them than memory can hold.
   claim never panics except [History.reading_count]
 
-  // These three cover every command, including any that's added later.
+  // These five cover every command, including any that's added later.
   claim if fails { state.stations == old state.stations }
 
-  // **Readings.** The desk loses none, and gains only the one that it confirms.
+  // **Readings.** Only the one that's named stops standing, and the desk gains only the one that it
+  // confirms. A correction does both or neither.
   claim every name: Name {
     every date: time.Date {
       every reading: Reading {
         state.holds(name, date, reading)
-          == ((old state).holds(name, date, reading)
-            or (succeeds and files(command, name, date, reading)))
+          == (((old state).holds(name, date, reading)
+              and not (succeeds and voids(command, name, date, reading)))
+            or (succeeds and files(command, name, date, reading))
+            or (succeeds and corrects_to(command, old state, name, date, reading)))
+      }
+    }
+  }
+
+  // **Audits.** Voiding a reading that stands adds that request as the last line. Nothing else
+  // changes an audit, so a retry leaves the first engineer, reason and time.
+  claim every name: Name {
+    if succeeds
+        and command is :void(station, voiding)
+        and station == name
+        and (old state).holds(name, voiding.date, voiding.reading) {
+      state.audit_of(name) == (old state).audit_of(name) + [voiding]
+    } else {
+      state.audit_of(name) == (old state).audit_of(name)
+    }
+  }
+
+  // Whatever arrives later, a reading that an engineer has struck out never counts again.
+  claim every name: Name {
+    every date: time.Date {
+      every reading: Reading {
+        if (old state).is_voided(name, date, reading)
+            or (succeeds and voids(command, name, date, reading)) {
+          state.is_voided(name, date, reading) and not state.holds(name, date, reading)
+        }
       }
     }
   }
@@ -71,7 +120,9 @@ pub fn execute(edit state: Desk, command: Command) -> Answer {
 
   // A reading is confirmed unless there's a reason to refuse it, and the refusal gives a true one.
   claim if command is :file(name, date, reading, today) {
-    if (old state).stations.get(name) is some(station) {
+    if (old state).is_voided(name, date, reading) {
+      fails Refusal.voided
+    } else if (old state).stations.get(name) is some(station) {
       succeeds == station.history.accepts(date, reading, today, station.audit.size)
         and if fails Refusal(reason) {
           station.history.is_true_refusal(reason, date, reading, today, station.audit.size)
@@ -87,6 +138,22 @@ pub fn execute(edit state: Desk, command: Command) -> Answer {
       and receipt.reading == reading
       and (receipt.filing is :duplicate) == (old state).holds(name, date, reading)
       and receipt.status == state.stations[name].status
+  }
+
+  // A voiding gets the first refusal that applies. If none does, the answer says what was done, and
+  // has the station's status now.
+  claim if command is :void(name, voiding) {
+    if (old state).stations.get(name) is some(station) {
+      match station.refusal_for(voiding) {
+        some(due) => fails Refusal(reason) and reason == due
+        none => succeeds
+          and result is :ruled(ruling)
+          and station.answers_with(voiding, ruling.amendment)
+          and ruling.status == state.stations[name].status
+      }
+    } else {
+      fails Refusal.unknown_station
+    }
   }
 
   match command {

@@ -22,8 +22,14 @@ pub type Station {
   pub readonly audit: List<Voiding> = [],  // in the order that they were voided
   pub readonly status: Status,
 }
-  // A station's mark is never out of date.
+  // A station's mark is always the one that its standing readings give.
   claim @status == status_of(@history.surveys)
+  // No reading both stands and is in the audit.
+  claim every line in @audit { not @history.holds(line.date, line.reading) }
+
+pub spec fn Station.is_voided(self, date: time.Date, reading: Reading) -> Bool {
+  any line in @audit { line.date == date and line.reading == reading }
+}
 
 fn Station.new(position: Position, take past: History) -> Station {
   status = status_of(past.surveys)
@@ -31,21 +37,35 @@ fn Station.new(position: Position, take past: History) -> Station {
 }
 
 pub type Desk { pub readonly stations: Map<Name, Station> = Map() }
-  // No command removes a station, or loses or changes one of its readings.
+  // No command removes a station, or loses or changes a line of its audit. A reading that stops
+  // standing is in the audit.
   claim every method except [restore] { keeps_readings(old self, self) }
 
 spec fn keeps_readings(was: Desk, now: Desk) -> Bool {
   every name, station in was.stations {
-    now.stations.has(name) and every date: time.Date {
-      every reading: Reading {
-        if station.history.holds(date, reading) { now.stations[name].history.holds(date, reading) }
+    now.stations.has(name)
+      and station.audit.is_prefix_of(now.stations[name].audit)
+      and every date: time.Date {
+        every reading: Reading {
+          if station.history.holds(date, reading) {
+            now.stations[name].history.holds(date, reading)
+              or now.stations[name].is_voided(date, reading)
+          }
+        }
       }
-    }
   }
 }
 
 pub spec fn Desk.holds(self, name: Name, date: time.Date, reading: Reading) -> Bool {
   @stations.get(name) is some(station) and station.history.holds(date, reading)
+}
+
+pub spec fn Desk.is_voided(self, name: Name, date: time.Date, reading: Reading) -> Bool {
+  @stations.get(name) is some(station) and station.is_voided(date, reading)
+}
+
+pub spec fn Desk.audit_of(self, name: Name) -> [Voiding] {
+  if @stations.get(name) is some(station) { station.audit } else { [] }
 }
 
 // This is none for a station that isn't registered.
@@ -81,7 +101,8 @@ pub fn Desk.place(edit self, name: Name, position: Position) -> Placement {
   // A new station has no readings, a moved one keeps its own, and no other station changes.
   claim if succeeds {
     @stations[name].history.surveys
-      == if (old @stations).get(name) is some(station) { station.history.surveys } else { [] }
+        == if (old @stations).get(name) is some(station) { station.history.surveys } else { [] }
+      and @audit_of(name) == (old self).audit_of(name)
   }
 
   claim every other: Name {
@@ -116,11 +137,13 @@ pub fn Desk.file(
       and result.status == station.status
   }
 
-  // A crew's first reading for a date is always stored, if it could be real and there's room.
+  // A crew's only reading for a date is always stored, if it could be real, wasn't voided and
+  // there's room.
   claim if (old @stations).get(name) is some(station)
       and not station.history.has_filed(date, reading.crew)
+      and not station.is_voided(date, reading)
       and date <= today
-      and station.history.reading_count() < history.max_readings {
+      and station.history.reading_count() + station.audit.size < history.max_readings {
     succeeds and result.filing is :stored
   }
 
@@ -146,6 +169,7 @@ pub fn Desk.file(
   }
 
   claim @position_of(name) == (old self).position_of(name)
+  claim @audit_of(name) == (old self).audit_of(name)
 
   edit station = @stations.get(name) else fail Refusal.unknown_station
   if has_voided(station.audit, date, reading) { fail Refusal.voided }
@@ -161,6 +185,43 @@ pub type Amendment = voided | corrected(Reading) | duplicate
 // What an engineer is told about a voiding. `status` is the station's now.
 pub data Ruling { amendment: Amendment, status: Status }
 
+pub spec fn is_correction_to(voiding: Voiding, date: time.Date, reading: Reading) -> Bool {
+  voiding.correction is some(new)
+    and date == voiding.date
+    and reading.crew == voiding.reading.crew
+    and reading.electrode == new.electrode
+    and reading.potential == new.potential
+}
+
+// The first refusal that applies to a voiding, in README.md's order.
+pub spec fn Station.refusal_for(self, asked: Voiding) -> Refusal? {
+  if not @history.holds(asked.date, asked.reading) {
+    if not @is_voided(asked.date, asked.reading) { return :unknown_reading }
+    was_done = any line in @audit {
+      line.date == asked.date
+        and line.reading == asked.reading
+        and line.correction == asked.correction
+    }
+
+    return if was_done { none } else { :voided }
+  }
+
+  if asked.correction is none { return none }
+  if any line in @audit { is_correction_to(asked, line.date, line.reading) } { return :voided }
+  if is_correction_to(asked, asked.date, asked.reading) { return :no_change }
+  if @history.reading_count() + @audit.size >= 20_000 { :too_many_readings } else { none }
+}
+
+// What an engineer is told of a voiding that this station doesn't refuse.
+pub spec fn Station.answers_with(self, asked: Voiding, amendment: Amendment) -> Bool {
+  match amendment {
+    :duplicate => @is_voided(asked.date, asked.reading)
+    :voided => @history.holds(asked.date, asked.reading) and asked.correction is none
+    :corrected(new) =>
+      @history.holds(asked.date, asked.reading) and is_correction_to(asked, asked.date, new)
+  }
+}
+
 // Voids a reading, and stores its correction if it has one.
 pub fn Desk.void(edit self, name: Name, voiding: Voiding) -> Ruling {
   edit station = @stations.get(name) else fail Refusal.unknown_station
@@ -171,6 +232,24 @@ pub fn Desk.void(edit self, name: Name, voiding: Voiding) -> Ruling {
 // Moves a reading from the history to the audit. Nothing is rolled back, so every refusal has to
 // come before the first change.
 fn Station.void(edit self, voiding: Voiding) -> Amendment {
+  claim match (old self).refusal_for(voiding) {
+    some(due) => fails Refusal(reason) and reason == due
+    none => succeeds and (old self).answers_with(voiding, result)
+  }
+
+  claim if fails or result is :duplicate {
+    identical(self, old self)
+  } else {
+    @position == old @position and @audit == old @audit + [voiding] and every day: time.Date {
+      every other: Reading {
+        @history.holds(day, other)
+          == (((old self).history.holds(day, other)
+              and not (day == voiding.date and other == voiding.reading))
+            or is_correction_to(voiding, day, other))
+      }
+    }
+  }
+
   Voiding { date, reading, .. } = voiding
   if is_retry(@audit, voiding) { return :duplicate }
   if has_voided(@audit, date, reading) { fail Refusal.voided }
@@ -183,6 +262,7 @@ fn Station.void(edit self, voiding: Voiding) -> Amendment {
     if @history.is_full(@audit.size) { fail Refusal.too_many_readings }
   }
 
+  proof history.has_one_per_crew(@history, date, reading)
   @history.remove(date, reading)
   @audit.push(voiding)
   if replacement is some(corrected) { @history.insert(date, corrected) }

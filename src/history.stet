@@ -146,7 +146,17 @@ pub fn History.insert(edit self, date: time.Date, reading: Reading) {
 
 // Takes a reading out. If it was the only one for its date, that's no longer a survey.
 pub fn History.remove(edit self, date: time.Date, reading: Reading) {
+  proved require @holds(date, reading)
+  claim never panics
+  claim every day: time.Date {
+    every other: Reading {
+      @holds(day, other)
+        == ((old self).holds(day, other) and not (day == date and other == reading))
+    }
+  }
+
   at = @surveys.find_where(each => each.date == date) else panic("no survey has that date")
+  proof survey_has_its_day(self, at)
   place = @surveys[at].readings.find(reading) else panic("the survey lacks that reading")
   if @surveys[at].readings.size == 1 {
     _ = @surveys.remove(at)
@@ -240,6 +250,8 @@ pub fn History.join(edit self, part: History) {
 }
 
 pub fn History.has(self, date: time.Date, reading: Reading) -> Bool {
+  claim result == @holds(date, reading)
+
   @find(date, reading.crew) == reading
 }
 
@@ -300,5 +312,13 @@ proof fn survey_has_its_day(past: History, at: Int) {
   require 0 <= at < past.surveys.size
   claim every reading: Reading {
     past.holds(past.surveys[at].date, reading) == past.surveys[at].readings.has(reading)
+  }
+}
+
+// With a reading taken out, its crew has none for that date.
+pub proof fn has_one_per_crew(past: History, date: time.Date, reading: Reading) {
+  require past.holds(date, reading)
+  claim every other: Reading {
+    if other.crew == reading.crew and past.holds(date, other) { other == reading }
   }
 }

@@ -28,10 +28,13 @@ pub fn parse(line: [u8], now: Moment) -> Request? {
     (succeeds and result == :query(query)) == wording.is_query(words, query)
   }
 
-  // A value is blamed only if it's wrong, by the limits in README.md.
-  claim if fails Refusal(reason) { wording.has_wrong_value(words, reason) }
+  // A value is blamed only if it's wrong, by the limits in README.md. A voiding's is its first.
+  claim if fails Refusal(reason) {
+    wording.has_wrong_value(words, reason) or wording.first_fault_in_voiding(words, typed) == reason
+  }
 
   text = line.utf8_lossy()
+  prove every word in words { word == word.upper_ascii() }
   match text.upper_ascii().words().list() {
     ["STATION", name, position] => :command(:place(parse_station(name), parse_position(position)))
     ["FILE", name, date, crew, electrode, potential] => :command(
@@ -103,6 +106,8 @@ fn parse_electrode(word: Str) -> Electrode {
     if word == wording.electrode(used) { succeeds and result == used }
   }
 
+  claim if succeeds and word == word.upper_ascii() { word == wording.electrode(result) }
+
   Electrode.from_name(word.lower_ascii()) else fail Refusal.bad_electrode
 }
 
@@ -115,6 +120,12 @@ fn parse_engineer(word: Str) -> Name { names.parse(word) else fail Refusal.bad_e
 
 // A reason is the rest of the line, in the case that it was typed.
 fn parse_reason(line: Str, first_word: Size) -> Reason {
+  spec rest = wording.joined_from(line.word_list(), first_word)
+  claim if wording.is_reason(rest) { succeeds and result == rest } else { fails Refusal.bad_reason }
+  claim every reason: Reason {
+    if rest == reason { succeeds }
+  }
+
   Reason.of(line.words().list()[first_word..].join(" ")) else fail Refusal.bad_reason
 }
 

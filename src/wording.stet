@@ -157,11 +157,11 @@ pub spec fn is_command(words: [[u8]], typed: [[u8]], now: Moment, command: Comma
 
 // The word at `at` is the voiding's engineer, and the rest are its reason.
 spec fn is_signed_at(words: [[u8]], typed: [[u8]], at: Int, voiding: Voiding) -> Bool {
-  words.get(at) == voiding.engineer and rest_after(typed, at) == voiding.reason
+  words.get(at) == voiding.engineer and joined_from(typed, at + 1) == voiding.reason
 }
 
-spec fn rest_after(typed: [[u8]], at: Int) -> [u8] {
-  if 0 <= at < typed.size { typed[at + 1..].join(" ") } else { "" }
+pub spec fn joined_from(typed: [[u8]], at: Int) -> [u8] {
+  if 0 <= at < typed.size { typed[at..].join(" ") } else { "" }
 }
 
 pub spec fn is_query(words: [[u8]], query: Query) -> Bool {
@@ -186,7 +186,8 @@ spec fn is_between(word: [u8], least: Int, most: Int) -> Bool {
 // These words, in capitals, are a request in which the value that `reason` blames isn't valid.
 pub spec fn has_wrong_value(words: [[u8]], reason: Refusal) -> Bool {
   match reason {
-    :bad_station => words is ["STATION" | "FILE" | "HISTORY", station, ..] and not is_name(station)
+    :bad_station =>
+      words is ["STATION" | "FILE" | "HISTORY" | "AUDIT", station, ..] and not is_name(station)
     :bad_position => (words is ["STATION", _, meters] and not is_between(meters, 0, 100_000_000))
       or (words is ["DEFICIENT", from, to]
         and not (is_between(from, 0, 100_000_000) and is_between(to, 0, 100_000_000)))
@@ -198,4 +199,28 @@ pub spec fn has_wrong_value(words: [[u8]], reason: Refusal) -> Bool {
       words is ["FILE", _, _, _, _, millivolts] and not is_between(millivolts, -100_000, 100_000)
     else => false
   }
+}
+
+spec fn fault_in_measurement(used: [u8], millivolts: [u8]) -> Refusal? {
+  if every each: Electrode { used != electrode(each) } { return :bad_electrode }
+  if is_between(millivolts, -100_000, 100_000) { none } else { :bad_potential }
+}
+
+pub spec fn is_reason(text: [u8]) -> Bool {
+  1 <= text.size <= 200 and every c in text { 32 <= c <= 126 }
+}
+
+// If these words are a VOID or a CORRECT, this is the refusal for its leftmost invalid value.
+pub spec fn first_fault_in_voiding(words: [[u8]], typed: [[u8]]) -> Refusal? {
+  [verb, station, day, crew, used, millivolts, ..] = words else return none
+  engineer_at = if verb == "CORRECT" { 8 } else { 6 }
+  if verb is not "VOID" | "CORRECT" or words.size <= engineer_at { return none }
+
+  if not is_name(station) { return :bad_station }
+  if time.parsed_date(day) is none { return :bad_date }
+  if not is_name(crew) { return :bad_crew }
+  if fault_in_measurement(used, millivolts) is some(fault) { return fault }
+  if verb == "CORRECT" and fault_in_measurement(words[6], words[7]) is some(fault) { return fault }
+  if not is_name(words[engineer_at]) { return :bad_engineer }
+  if is_reason(joined_from(typed, engineer_at + 1)) { none } else { :bad_reason }
 }

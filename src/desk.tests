@@ -1,3 +1,4 @@
+import sim
 import tasks
 import ./audit { Correction, Reason }
 import ./readings { Millivolts }
@@ -110,7 +111,37 @@ test "a loaded desk takes little more memory than its records" {
     add_station(edit saved, long_name(number), survey_count, crew_count)
   }
 
+  if each(false, true) {
+    for number in 0..100 { void_some(edit saved, long_name(number), 1) }
+  }
+
   records_size = bytes.memory_size(saved) else panic("a desk can be measured")
   limits = tasks.Limits { memory: records_size * 115 / 100 }
-  expect tasks.isolated(limits, () => reloaded(saved).stations.size) == 100
+  expect tasks.isolated(limits, () => {
+    var loaded = new()
+    saved.each_row(row => loaded.restore(row))
+    loaded.stations.size
+  }) == 100
+}
+
+test "a snapshot can't make a voided reading stand, whichever row comes first" {
+  failure = Reading { crew: "ANN", electrode: :cse, potential: -700 }
+  var saved = new(), loaded = new()
+  _ = saved.place("A", 0)
+  loaded.restore(saved.stations["A"].rows("A")[0])
+
+  _ = saved.file("A", today, failure, today)
+  station = saved.stations["A"]
+  rows = [
+    SavedStation { ..station.rows("A")[0], is_continuation: true },
+    station.audit_row("A", longest_voiding(today, failure)),
+  ]
+
+  first = each(0, 1)
+  loaded.restore(rows[first])
+  sim.allow_panics(1)
+  expect tasks.isolated(() => {
+    var damaged = copy loaded
+    damaged.restore(rows[1 - first])
+  }) fails
 }

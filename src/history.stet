@@ -173,15 +173,38 @@ pub spec fn any_holds(parts: [History], date: time.Date, reading: Reading) -> Bo
   any part in parts { part.holds(date, reading) }
 }
 
+// No crew has a reading in both for the same date, so they can be joined.
+pub spec fn are_apart(a: History, b: History) -> Bool {
+  every date: time.Date {
+    every ours: Reading {
+      every theirs: Reading {
+        if a.holds(date, ours) and b.holds(date, theirs) { ours.crew != theirs.crew }
+      }
+    }
+  }
+}
+
+pub spec fn are_all_apart(parts: [History]) -> Bool {
+  every later in 0..parts.size {
+    every earlier in 0..later { are_apart(parts[earlier], parts[later]) }
+  }
+}
+
 // Returns the history in parts of at most `max_size` readings. There's always at least one.
 pub fn History.split(self, max_size: Int) -> List<History> {
+  require max_size > 0
+  claim never panics
   claim result.size > 0
+  claim are_all_apart(result)
   claim every date: time.Date {
     every reading: Reading { @holds(date, reading) == any_holds(result, date, reading) }
   }
 
   var parts = List<History>(), part = new(), size = 0
   for at, survey in @surveys {
+    invariant size <= max_size
+    invariant are_all_apart(parts) and every each in parts { are_apart(each, part) }
+
     // The parts have the readings that are done, and no others.
     invariant every date: time.Date {
       every each: Reading {
@@ -191,6 +214,8 @@ pub fn History.split(self, max_size: Int) -> List<History> {
     }
 
     for i, reading in survey.readings {
+      invariant size <= max_size
+      invariant are_all_apart(parts) and every each in parts { are_apart(each, part) }
       invariant every date: time.Date {
         every each: Reading {
           (any_holds(parts, date, each) or part.holds(date, each))
@@ -204,6 +229,9 @@ pub fn History.split(self, max_size: Int) -> List<History> {
         size = 0
       }
 
+      proof crew_is_new(self, at, i)
+      prove not part.has_filed(survey.date, reading.crew)
+      prove every each in parts { not each.has_filed(survey.date, reading.crew) }
       part.insert(survey.date, reading)
       size += 1
     }
@@ -240,6 +268,8 @@ pub fn History.join(edit self, part: History) {
         }
       }
 
+      proof crew_is_new(part, at, i)
+      prove if are_apart(old self, part) { not @has_filed(survey.date, reading.crew) }
       @insert(survey.date, reading)
     }
   }
@@ -321,4 +351,14 @@ pub proof fn has_one_per_crew(past: History, date: time.Date, reading: Reading) 
   claim every other: Reading {
     if other.crew == reading.crew and past.holds(date, other) { other == reading }
   }
+}
+
+// Nothing before a reading has its date and its crew.
+proof fn crew_is_new(past: History, at: Int, i: Int) {
+  require 0 <= at < past.surveys.size, 0 <= i < past.surveys[at].readings.size
+
+  spec survey = past.surveys[at]
+  claim past.holds(survey.date, survey.readings[i])
+  claim every each: Reading { not is_among(past.surveys[..at], survey.date, each) }
+  claim every each in survey.readings[..i] { each.crew != survey.readings[i].crew }
 }

@@ -26,6 +26,10 @@ fn Station.rows(self, name: Name) -> List<SavedStation> {
     result[at].name == name
       and result[at].position == @position
       and result[at].is_continuation == (at > 0)
+      and result[at].voiding is none
+      and every earlier in 0..at {
+        history.are_apart(result[earlier].history, result[at].history)
+      }
   }
 
   claim every date: time.Date {
@@ -89,38 +93,45 @@ pub Desk is state_machine.InRows {
 // Saves a snapshot of a desk and loads it into a new one, as the engine does for a restart. Only
 // the proof needs this.
 pub fn reloaded(saved: Desk) -> Desk {
-  // **Snapshots.** Every station comes back with the same position, readings and status.
+  // **Snapshots.** A desk's own rows pass every check, and every station comes back with the same
+  // position, readings, audit and status.
+  claim never panics
+  claim terminates
   claim result.stations == saved.stations
 
+  rows = snapshot_of(saved)
   var loaded = new()
-  spec var done: [SavedStation] = []
-  saved.each_row(row => {
-    // The new desk has the stations, positions and readings of the rows that are done.
+  for at, row in rows {
+    // The new desk has the stations, positions, readings and audits of the rows that are done.
     invariant every name: Name {
-      loaded.stations.has(name) == done.any(each => each.name == name)
+      loaded.stations.has(name) == rows[..at].any(each => each.name == name)
     }
 
-    invariant if are_rows_of(saved, done) {
-      every name, station in loaded.stations { saved.position_of(name) == station.position }
-    }
-
-    invariant if are_rows_of(saved, done) {
-      every name: Name {
-        every date: time.Date {
-          every reading: Reading {
-            loaded.holds(name, date, reading) == rows_hold(done, name, date, reading)
-          }
+    invariant every name, station in loaded.stations { saved.position_of(name) == station.position }
+    invariant every name: Name { loaded.audit_of(name) == audit_in(rows[..at], name) }
+    invariant every name: Name {
+      every date: time.Date {
+        every reading: Reading {
+          loaded.holds(name, date, reading) == rows_hold(rows[..at], name, date, reading)
         }
       }
     }
 
-    loaded.restore(row)
-    spec done = done + [row]
-  })
+    proof row_can_follow(saved, rows, at)
+    prove if row.is_continuation {
+      history.are_apart(loaded.stations[row.name].history, row.history)
+    }
+
+    prove if row.voiding is some(line) { not rows_hold(rows, row.name, line.date, line.reading) }
+    prove if row.voiding is some(line) {
+      not rows_hold(rows[..at], row.name, line.date, line.reading)
+    }
+
+    prove if row.voiding is some(line) { not loaded.holds(row.name, line.date, line.reading) }
+    restore_in_turn(edit loaded, row)
+  }
 
   // Those are the saved desk's, and the same readings make the same history.
-  prove done == saved.stations.entry_list().flat_map(entry => entry.value.rows(entry.key))
-  proof rows_describe(saved, saved.stations.size)
   prove every name, station in saved.stations { loaded.stations.get(name) == station } by {
     history.arrival_order_is_ignored(station.history, loaded.stations[name].history)
   }
@@ -128,19 +139,96 @@ pub fn reloaded(saved: Desk) -> Desk {
   loaded
 }
 
-// Each row has its station's position, and only a station's first row starts it afresh.
+// This is `restore`, for a row that follows from the ones before it.
+fn restore_in_turn(edit loaded: Desk, row: SavedStation) {
+  proved require if row.is_continuation {
+    loaded.stations.get(row.name) is some(station) and match row.voiding {
+      some(line) => not station.history.holds(line.date, line.reading)
+      none => station.audit.is_empty() and history.are_apart(station.history, row.history)
+    }
+  }
+
+  claim never panics
+
+  loaded.restore(row)
+}
+
+fn snapshot_of(saved: Desk) -> List<SavedStation> {
+  claim never panics
+  claim are_rows_of(saved, result)
+  claim every name: Name {
+    result.any(each => each.name == name) == saved.stations.has(name)
+  }
+
+  claim every name: Name { audit_in(result, name) == saved.audit_of(name) }
+  claim every name: Name {
+    every date: time.Date {
+      every reading: Reading {
+        rows_hold(result, name, date, reading) == saved.holds(name, date, reading)
+      }
+    }
+  }
+
+  var rows = List<SavedStation>()
+  saved.each_row(row => rows.push(row))
+  prove rows == saved.stations.entry_list().flat_map(rows_of_entry)
+  proof rows_describe(saved, saved.stations.size)
+  rows
+}
+
+spec fn rows_of_entry(entry: MapEntry<Name, Station>) -> [SavedStation] {
+  entry.value.rows(entry.key)
+    + entry.value.audit.map(line => entry.value.audit_row(entry.key, line))
+}
+
+spec fn audit_in(rows: [SavedStation], name: Name) -> [Voiding] {
+  rows.flat_map(row => if row.name == name and row.voiding is some(line) { [line] } else { [] })
+}
+
+// Each row is true of its station, and a station's rows are in the order that `restore` needs.
 spec fn are_rows_of(saved: Desk, rows: [SavedStation]) -> Bool {
   every later in 0..rows.size {
-    saved.position_of(rows[later].name) == rows[later].position and every earlier in 0..later {
-      rows[earlier].name != rows[later].name or rows[later].is_continuation
-    }
+    is_true_of(saved, rows[later])
+      and (not rows[later].is_continuation
+        or (later > 0 and rows[later - 1].name == rows[later].name))
+      and every earlier in 0..later { may_precede(rows[earlier], rows[later]) }
   }
 }
 
-// The rows of the first `count` stations have just those stations, and just their readings.
+spec fn is_true_of(saved: Desk, row: SavedStation) -> Bool {
+  saved.position_of(row.name) == row.position
+    and if row.voiding is some(line) {
+      row.is_continuation
+        and row.history.surveys.is_empty()
+        and not saved.holds(row.name, line.date, line.reading)
+    }
+}
+
+spec fn may_precede(earlier: SavedStation, later: SavedStation) -> Bool {
+  if earlier.name == later.name {
+    later.is_continuation
+      and history.are_apart(earlier.history, later.history)
+      and (earlier.voiding is none or later.voiding is not none)
+  }
+}
+
+// What the rows before a row mean for it.
+proof fn row_can_follow(saved: Desk, rows: [SavedStation], at: Int) {
+  require are_rows_of(saved, rows), 0 <= at < rows.size
+
+  spec row = rows[at]
+  claim is_true_of(saved, row)
+  claim row.is_continuation == rows[..at].any(each => each.name == row.name)
+  claim if row.voiding is none { audit_in(rows[..at], row.name).is_empty() }
+  claim every each in rows[..at] {
+    each.name != row.name or history.are_apart(each.history, row.history)
+  }
+}
+
+// The rows of the first `count` stations have just those stations, and just their records.
 proof fn rows_describe(saved: Desk, count: Int) {
   spec entries = saved.stations.entry_list()[..count]
-  spec rows = entries.flat_map(entry => entry.value.rows(entry.key))
+  spec rows = entries.flat_map(rows_of_entry)
 
   require 0 <= count <= saved.stations.size
   require every entry in entries { entry.value.rows(entry.key) returns _ }
@@ -148,6 +236,11 @@ proof fn rows_describe(saved: Desk, count: Int) {
   claim are_rows_of(saved, rows)
   claim every name: Name {
     rows.any(each => each.name == name) == entries.any(each => each.key == name)
+  }
+
+  claim every name: Name {
+    audit_in(rows, name)
+      == if entries.any(each => each.key == name) { saved.audit_of(name) } else { [] }
   }
 
   claim every name: Name {
@@ -159,7 +252,28 @@ proof fn rows_describe(saved: Desk, count: Int) {
     }
   }
 
-  if count > 0 { rows_describe(saved, count - 1) }
+  if count > 0 {
+    rows_describe(saved, count - 1)
+    last = entries[count - 1]
+    earlier = saved.stations.entry_list()[..count - 1].flat_map(rows_of_entry)
+    history_rows = last.value.rows(last.key)
+    audit_rows = last.value.audit.map(line => last.value.audit_row(last.key, line))
+    prove rows == earlier + history_rows + audit_rows
+    prove every name: Name {
+      audit_in(rows, name)
+        == audit_in(earlier, name) + if name == last.key { last.value.audit } else { [] }
+    } by {
+      audit_rows_give_audit(last.value, last.key, last.value.audit, name)
+      prove audit_in(history_rows, name).is_empty()
+      prove audit_in(rows, name)
+        == audit_in(earlier, name) + audit_in(history_rows, name) + audit_in(audit_rows, name)
+    }
+  }
+}
+
+proof fn audit_rows_give_audit(station: Station, own_name: Name, lines: [Voiding], name: Name) {
+  claim audit_in(lines.map(line => station.audit_row(own_name, line)), name)
+    == if name == own_name { lines } else { [] }
 }
 
 // A row reads back from its bytes as it was written.

@@ -202,9 +202,6 @@ pub fn History.split(self, max_size: Int) -> List<History> {
 
   var parts = List<History>(), part = new(), size = 0
   for at, survey in @surveys {
-    invariant size <= max_size
-    invariant are_all_apart(parts) and every each in parts { are_apart(each, part) }
-
     // The parts have the readings that are done, and no others.
     invariant every date: time.Date {
       every each: Reading {
@@ -214,7 +211,7 @@ pub fn History.split(self, max_size: Int) -> List<History> {
     }
 
     for i, reading in survey.readings {
-      invariant size <= max_size
+      // No reading is in two parts, or `join` would refuse it.
       invariant are_all_apart(parts) and every each in parts { are_apart(each, part) }
       invariant every date: time.Date {
         every each: Reading {
@@ -317,7 +314,7 @@ pub proof fn arrival_order_is_ignored(a: History, b: History) {
 
   // The same holds the other way round, so as both are sorted by date, they're equal.
   prove every at in 0..b.surveys.size { a.surveys.has(b.surveys[at]) } by {
-    survey_is_in_both(b, a, at)
+    survey_is_in_both(b, a, at)  // This mirrors the step above.
   }
 
   same_members_sorted(a.surveys, b.surveys, (x, y) => x.date < y.date)

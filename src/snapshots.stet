@@ -122,6 +122,7 @@ pub fn reloaded(saved: Desk) -> Desk {
       history.are_apart(loaded.stations[row.name].history, row.history)
     }
 
+    // A voided reading is in no row's history, so it can't stand in the new desk.
     prove if row.voiding is some(line) { not rows_hold(rows, row.name, line.date, line.reading) }
     prove if row.voiding is some(line) {
       not rows_hold(rows[..at], row.name, line.date, line.reading)
@@ -153,6 +154,7 @@ fn restore_in_turn(edit loaded: Desk, row: SavedStation) {
   loaded.restore(row)
 }
 
+// Returns the rows that the engine would be given.
 fn snapshot_of(saved: Desk) -> List<SavedStation> {
   claim never panics
   claim are_rows_of(saved, result)

@@ -33,7 +33,10 @@ pub fn parse(line: [u8], now: Moment) -> Request? {
     wording.has_wrong_value(words, reason) or wording.first_fault_in_voiding(words, typed) == reason
   }
 
+  claim never panics
+
   text = line.utf8_lossy()
+  proof capitals_keep_words(text)
   prove every word in words { word == word.upper_ascii() }
   match text.upper_ascii().words().list() {
     ["STATION", name, position] => :command(:place(parse_station(name), parse_position(position)))
@@ -81,6 +84,21 @@ pub fn parse(line: [u8], now: Moment) -> Request? {
     ["AUDIT", name] => :query(:audit(parse_station(name)))
     ["DEFICIENT", from, to] => :query(:deficient(parse_position(from), parse_position(to)))
     else => none
+  }
+}
+
+// A reason starts at the same word, whether or not the line is in capitals.
+proof fn capitals_keep_words(text: [u8]) {
+  decreases text.size
+  claim text.upper_ascii().word_list().size == text.word_list().size
+
+  start = text.word_start(0)
+  prove text.upper_ascii().word_start(0) == start
+  if start < text.size {
+    end = text.word_end(start + 1)
+    prove text.upper_ascii().word_end(start + 1) == end
+    prove text.upper_ascii()[end..] == text[end..].upper_ascii()
+    capitals_keep_words(text[end..])
   }
 }
 

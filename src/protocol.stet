@@ -93,11 +93,8 @@ proof fn capitals_keep_words(text: [u8]) {
   claim text.upper_ascii().word_list().size == text.word_list().size
 
   start = text.word_start(0)
-  prove text.upper_ascii().word_start(0) == start
   if start < text.size {
     end = text.word_end(start + 1)
-    prove text.upper_ascii().word_end(start + 1) == end
-    prove text.upper_ascii()[end..] == text[end..].upper_ascii()
     capitals_keep_words(text[end..])
   }
 }

@@ -1,11 +1,11 @@
 # Test Station Survey Desk
 
-A TCP server where a pipeline's crews file their test station readings. It converts each reading to the copper sulfate reference, judges it against -850 mV, and marks the station compliant or deficient. A deficient station recovers only after two consecutive surveys pass with the same type of electrode. All of a station's readings from one date are one survey. NOTES.md has the open questions and the finer rules.
+A TCP server where a pipeline's crews file their test station readings. It converts each reading to the copper sulfate reference, judges it against -850 mV, and marks the station compliant or deficient. A deficient station recovers only after two consecutive surveys pass with the same type of electrode. All of a station's readings from one date are one survey. An engineer can void or correct a wrong reading, and the station's audit then shows who did, and why. NOTES.md has the open questions and the finer rules.
 
     stet build
     tmp/main --listen 127.0.0.1:7850 --data data
 
-The records are kept in the `--data` folder, which is created if it's missing. Once it has records, set `DATA_THERE=1`, so that a mistyped folder isn't taken for a new one. Stop the server with SIGTERM, and allow it a minute: it waits up to 30 s for a client that isn't reading its reply, and then takes a snapshot. After a crash, start and stop the same build once before you upgrade it. There's no sign-in or encryption, so keep it on a private network.
+The records are kept in the `--data` folder, which is created if it's missing. Once it has records, set `DATA_THERE=1`, so that a mistyped folder isn't taken for a new one. Stop the server with SIGTERM, and allow it a minute: it waits up to 30 s for a client that isn't reading its reply, and then takes a snapshot. After a crash, start and stop the same build once before you upgrade it. A build from before `VOID` can't open this one's records, so keep a copy if you may go back. There's no sign-in or encryption, so keep it on a private network.
 
 ## The protocol
 A request is one line of words, in upper or lower case, that ends with a newline. Replies come in the order of the requests. Here `>` marks what the client sends:
@@ -28,29 +28,43 @@ A request is one line of words, in upper or lower case, that ends with a newline
     2026-03-02 NORTH CSE -790 -790 fail deficient 0/2
     2026-04-06 NORTH ZINC 180 -920 pass deficient 1/2 ZINC
     2026-05-04 SOUTH ZINC 175 -925 pass compliant
+    > CORRECT TS-14 2026-05-04 SOUTH ZINC 175 ZINC 275 KIM Field book, p. 12
+    OK corrected -825 fail deficient 0/2
+    > AUDIT TS-14
+    OK 1
+    2027-01-07T13:20:05Z KIM 2026-05-04 SOUTH ZINC 175 -925 pass corrected ZINC 275 Field book, p. 12
 
 | Request | What it does | Reply |
 |-|-|-|
 | `STATION name meters` | Registers a station at a distance along the route, or corrects that distance | `OK added`, `OK moved` or `OK unchanged` |
 | `FILE station date crew electrode millivolts` | Files a reading | `OK stored` or `OK duplicate`, then the converted potential, `pass` or `fail`, and the station's status |
+| `VOID station date crew electrode millivolts engineer reason` | Voids the reading that has all five values | `OK voided` or `OK duplicate`, then the station's status |
+| `CORRECT station date crew electrode millivolts new-electrode new-millivolts engineer reason` | Voids that reading and stores the new values in its place, in one step | `OK corrected`, the new converted potential and `pass` or `fail`, or else `OK duplicate`, then the station's status |
 | `DEFICIENT meters meters` | Lists the deficient stations in a segment, both ends included, along the route | `OK n`, then n lines of name, meters, latest survey date and status |
-| `HISTORY station` | Lists a station's readings, by date and then crew | `OK n meters status`, then n lines of date, crew, electrode, potential, converted potential, `pass` or `fail`, and the status after that survey |
+| `HISTORY station` | Lists a station's standing readings, by date and then crew | `OK n meters status`, then n lines of date, crew, electrode, potential, converted potential, `pass` or `fail`, and the status after that survey |
+| `AUDIT station` | Lists a station's voided readings, in the order that they were voided | `OK n`, then n lines of the time in UTC, engineer, date, crew, electrode, potential, converted potential, `pass` or `fail`, then `voided` or else `corrected` with the new electrode and potential, and the reason |
 
+- A reading "stands" until it's voided. Every status, `HISTORY` and `DEFICIENT` is as if only the standing readings had been filed, and a crew may file other values in place of a voided one.
+- A `VOID` that was already done, or a `CORRECT` that was already done with the same new values, gets `OK duplicate`. The first engineer, reason and time stay.
 - A status is `unsurveyed`, `compliant`, `deficient 0/2`, or `deficient 1/2 TYPE` when one more pass with that type of electrode will do.
 - An electrode is `CSE` (copper sulfate), `SCE` (saturated calomel, offset -70 mV), `SSC` (silver chloride in seawater, -50 mV) or `ZINC` (-1100 mV).
-- A name has 1 to 64 letters, digits and `-_.+/`. Meters are whole, from 0 to 100,000,000, and millivolts are whole, from -100,000 to 100,000.
+- A reason is the rest of the line, in the case that it was typed, with one space between its words. It has 1 to 200 printable ASCII characters.
+- The name of a station, a crew or an engineer has 1 to 64 letters, digits and `-_.+/`. Meters are whole, from 0 to 100,000,000, and millivolts are whole, from -100,000 to 100,000.
 - A connection is closed after a minute of silence, or when the server stops, with no further line. A server with no room for a new connection sends `ERR try_again` and closes it.
 
-`OK` means that the change is on disk. After `ERR try_again` or no reply it may or may not be, so send the request again. Any other error changes nothing:
+`OK` means that the change is on disk. After `ERR try_again` or no reply it may or may not be, so send the request again. Any other error changes nothing. Unless there's no room to run it, a `VOID` or a `CORRECT` gets the first of these that applies:
 
 | `ERR …` | Why |
 |-|-|
-| `bad_request` | The line isn't one of the four requests, or is over 1,024 bytes. The connection is then closed |
-| `bad_station`, `bad_position`, `bad_date`, `bad_crew`, `bad_electrode`, `bad_potential` | That value isn't valid |
+| `bad_request` | The line isn't one of the seven requests, or is over 1,024 bytes. The connection is then closed |
+| `bad_station`, `bad_position`, `bad_date`, `bad_crew`, `bad_electrode`, `bad_potential`, `bad_engineer`, `bad_reason` | That value isn't valid, and it's the first from the left that isn't. A line that lacks only its reason gets `bad_reason` |
 | `unknown_station` | The station hasn't been registered |
+| `unknown_reading` | The reading to be voided or corrected was never stored |
+| `voided` | The reading has been voided, and this isn't a retry of that. Or a correction's new values are those of a voided reading, for that station, date and crew |
+| `no_change` | A correction's new values equal the old |
 | `future_date` | That date hasn't begun yet, anywhere |
 | `conflict electrode millivolts` | The crew has already filed these other values for that station and date, and they stay |
-| `too_many_stations`, `too_many_readings` | The limits are 100,000 stations, and 20,000 readings at each |
+| `too_many_stations`, `too_many_readings` | The limits are 100,000 stations, and 20,000 readings at each, counting the voided ones. `VOID` works at a full station |
 | `no_room` | The server's disk or memory is full |
 
 ## What's proved
@@ -58,22 +72,24 @@ A request is one line of words, in upper or lower case, that ends with a newline
 - A reading is converted by its electrode's offset, and passes exactly when it's at or below that electrode's limit: CSE -850, SCE -780, SSC -800 or ZINC +250 mV.
 - A station is deficient from a failed survey until two consecutive surveys pass with one type of electrode, and at no other time. So it's deficient if either of its last two surveys failed.
 - At `1/2 TYPE`, the next survey clears the station exactly when it passes with that type. At `0/2`, no single survey does.
-- A station's surveys are in order of date, and its status is always the one that they give. The same stored readings make the same history, in whatever order they arrived.
+- A station's surveys are in order of date, and its status is always the one that its standing readings give. The same standing readings make the same history, in whatever order they arrived.
 
 **The records**
-- A station holds at most one reading for a crew and a date. The first is stored, unless its date hasn't begun or the station is full. Filing again changes nothing.
-- No command removes or changes a stored reading, and the desk gains only the reading that it confirms.
+- At most one reading stands for a station, a crew and a date. If none does, a filed one is stored, unless it has been voided, its date hasn't begun or the station is full. Filing again changes nothing.
+- A reading only stops standing when a `VOID` or a `CORRECT` names it, and that request is then the audit's last line. The desk gains only the reading that it confirms, and one command makes both halves of a correction or neither.
+- Every reading that the desk has stored either stands or is in the audit, never both. No command removes, changes or reorders an audit's lines, so a voided reading never counts again.
+- A `VOID` or a `CORRECT` gets the first refusal that applies. If none does, it's carried out, or is a retry that changes nothing.
 - Only `STATION` adds or moves a station, and only the one that it names. It's refused only for a new station when the desk is full.
 - A command that the desk refuses changes nothing, and the reason that it gives is true.
-- A desk that's restored from a snapshot's rows has every station, with its position, readings and status. That the rows pass the checks below is only tested. A row and a logged command each read back from their bytes as they were written.
+- The desk's own snapshot always loads whole. Making and restoring its rows can't panic, so they pass the checks below, and every station comes back with its position, readings, audit and status. A row and a logged command each read back from their bytes as they were written.
 
 **Requests and replies**
-- A valid line is read as the request that it spells, and no other line is read as a request. The desk is asked just that, and today's date is the server clock's at UTC+14.
-- A `bad_…` error about a value is given only if that value is outside the limits above.
+- A valid line is read as the request that it spells, and no other line is read as a request. No line makes the parser panic. The desk is asked just that, today's date is the server clock's at UTC+14, and a voiding's time is that clock's as its line is read.
+- A `bad_…` error about a value is given only if that value is outside the limits above. For `VOID` and `CORRECT` it's the first such value.
 - Any reply but an `ERR` is the desk's own answer to that request. A valid command goes to the engine once, and its answer or refusal is passed on. Of the engine's own errors, a command gets `no_room` only for the one that means that nothing changed.
 - A connection's lines are run in order, and each one's whole reply goes to the listener before the next is run. None is run after a `bad_request`.
 - `DEFICIENT` lists every deficient station between the two ends, once, and no other. They're in order along the route, each with its true position, latest survey date and status.
-- `HISTORY` shows each of the named station's readings once, by date and then crew, with the status that its survey left.
+- `HISTORY` shows each of the named station's standing readings once, by date and then crew, with the status that its survey left. `AUDIT` shows all of its audit, in order.
 - The desk's answers, reports and refusals have exactly the text that's described above.
 - The desk makes a report exactly when it has no more lines than were allowed for, and otherwise gives its true length.
 - No command or query makes the desk panic, short of a count of readings that overflows 64 bits.
@@ -81,15 +97,15 @@ A request is one line of words, in upper or lower case, that ends with a newline
 The proofs go from a line that the listener has read to the reply that it's given to send, and assume that memory doesn't run out. They leave out main, the one line in `run_command` that passes on the engine's failure, and what a client is told as the listener ends its connection. They also rely on server/state_machine to log each command before it's answered, to run it on the desk, and to write and load snapshots.
 
 ## What's checked at run time
-- Each name, position and potential is checked against its limits as it's read, from a request or from disk.
-- A history that's loaded from a snapshot is checked to be in order, with no empty survey and no reading twice. A long one takes several rows, and its first is checked to come first.
+- Each name, reason, position and potential is checked against its limits as it's read, from a request or from disk.
+- A history that's loaded from a snapshot is checked to be in order, with no empty survey and no reading twice. A long one takes several rows, and its first is checked to come first. An audit's rows are checked to come after the history, and to have no reading that stands.
 
 ## What's only tested
-- That main joins the listener, the engine and the desk as the proofs expect. Generated filings, moves and restarts go through the real main, and its replies are compared with a plain model of the rules.
-- That confirmed readings get to the disk and back. Simulations of crews that file at once add crashes, power failures and disk faults, and check at every step that the history an engineer has seen follows the rules.
+- That main joins the listener, the engine and the desk as the proofs expect. Generated filings, voidings, corrections, moves and restarts go through the real main, and its replies are compared with a plain model of the rules.
+- That confirmed readings get to the disk and back. Simulations of crews that file at once add crashes, power failures and disk faults, and check at every step that the history an engineer has seen follows the rules. Others check that a correction is whole or not made, and stays made, and that just one of two at once is.
 - That a value outside the limits above gets a `bad_…` error, and that a full or failing disk gives `no_room` or `try_again`.
 - Connections: the limit on a line, and closing after a bad request, a minute of silence or a shutdown.
-- The built server at its limits, of 100,000 stations and a history of 20,000 readings, and its restart at that size after a kill and after a clean stop.
-- That a snapshot's rows are small, and that the built server stops, starts and answers engineers with its memory full.
+- The built server at its limits, of 100,000 stations, a history of 20,000 readings and an audit of 20,000 lines, and its restart at that size after a kill and after a clean stop.
+- That a snapshot's rows are small, that an audit fits in the memory that's reserved for it, and that the built server stops, starts and answers engineers with its memory full.
 
-All records are held in memory. A million readings took about 200 MB, and the server paused for about a third of a second at each snapshot of them. `STET_MEMORY=2G` sets a limit, which is otherwise the container's or the machine's. At about three quarters of it, `STATION` and `FILE` get `ERR no_room`. Reports go on, but a long one may not fit: a full server with 64 MB lists about 1,000 stations at a time. Such a request waits for 30 s and gets `ERR try_again`, so ask for a shorter segment, or raise the limit.
+All records are held in memory. A million readings took about 200 MB, and the server paused for about a third of a second at each snapshot of them. A voided reading takes up to about 600 bytes. `STET_MEMORY=2G` sets a limit, which is otherwise the container's or the machine's. At about three quarters of it, `STATION`, `FILE`, `VOID` and `CORRECT` get `ERR no_room`. Reports go on, but a long one may not fit: a full server with 64 MB lists about 1,000 stations at a time, or an audit of about 250 lines. Such a request waits for 30 s and gets `ERR try_again`, so ask for a shorter segment, or raise the limit.

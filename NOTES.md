@@ -1,12 +1,13 @@
 # Notes
 
 ## Open questions
-The ticket on voiding leaves this open. It has the answer that the program gives today.
+The ticket on renaming leaves these open. Each has the answer that the program gives today.
 
-1. **What if the wrong reading is voided?** It can't be put back. Its values are refused for that station, date and crew for good, from `FILE` and from `CORRECT`, since that looks just like a late retry. So a true failure that's voided by mistake can leave a station compliant, until it's filed under another crew's name or a new survey fails. Should an engineer be able to reinstate a reading, with a line in the audit?
+1. **What if another station has the new name?** The rename gets `ERR name_taken`, and changes nothing. To go ahead would lose that station's readings and audit, against rule 6. That's so even if it has no readings, since no request removes a station. So a station that was once registered again under its right name can't be joined with its first records. Should there be a way to merge two stations, or to remove an empty one?
+2. **May an old name be used again?** Yes, at once, by `STATION` or `RENAME`, so that a line's tags can be shifted along. But a request means the station that has the name when it arrives. A late retry of `STATION` registers the old name as a new, empty station. Once a name has been used again, a late `FILE` under it is a reading of that other station, even if the first has the same values or has voided them. Should an old name be held back for a time?
 
 ## What must always hold
-A reading "stands" until it's voided. Surveys are made of the standing readings alone, so a date with none is no survey.
+A reading "stands" until it's voided. Surveys are made of the standing readings alone, so a date with none is no survey. A reading belongs to its station, whatever that's later named.
 
 1. Every reading is converted by its electrode type's offset, and judged in whole millivolts.
 2. A station whose latest survey failed is never shown as compliant.
@@ -19,6 +20,8 @@ A reading "stands" until it's voided. Surveys are made of the standing readings 
 9. An engineer who asks about a segment gets every deficient station in it, once, and no other.
 10. The desk holds no reading that wasn't filed or given as a correction, and only a `STATION` request changes a position.
 11. A server whose records have filled its memory keeps running, stops and starts cleanly, and gives any report that fits in what's left.
+12. A station's `HISTORY` and `AUDIT` are the same just after a rename as just before, and no other station changes.
+13. A rename is one step. Even after a crash the station has one of its two names, and it's the new one if the rename was confirmed.
 
 ## Other rules
 - The common reference is copper/copper sulfate, and a reading meets the criterion at -850 mV or anything more negative. The offsets are CSE 0, SCE -70, SSC -50 and ZINC -1100 mV.
@@ -27,8 +30,10 @@ A reading "stands" until it's voided. Surveys are made of the standing readings 
 - Any date is accepted once it has begun somewhere on Earth (UTC+14), and so is any potential up to 100,000 mV either way. A later date is refused, since passing surveys dated in the future would hide every real failure before them.
 - A station that has never failed is compliant from its first survey.
 - A reading that arrives late takes its place by date, so it can change the status either way. So can a voiding or a correction.
+- A voiding is final. A reading that was voided by mistake is put back by filing it under the crew's name with a mark, such as `NORTH+2`. That's a new reading, which joins that date's survey, and the voided one stays in the audit.
 - `VOID` and `CORRECT` never get `future_date`. A stored reading can be put right even if the clock has gone back, and any other is an `unknown_reading`.
 - Tabs and other ASCII white space part a reason's words as spaces do, and the 200 characters are counted once each gap is one space.
 - An audit keeps the order of the voidings even if the clock goes back. Its times leave out the fraction of a second.
+- The desk keeps no record of a station's earlier names.
 - A segment's two ends may come in either order. Stations that share a position are listed by name.
 - No valid reading is too negative to pass, and a compliant status doesn't expire.

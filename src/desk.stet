@@ -120,6 +120,20 @@ pub fn Desk.place(edit self, name: Name, position: Position) -> Placement {
   :added
 }
 
+pub type Renaming = renamed | unchanged
+
+// Gives a station a name that no other has.
+pub fn Desk.rename(edit self, old_name: Name, new_name: Name) -> Renaming {
+  if not @stations.has(old_name) { fail Refusal.unknown_station }
+  if new_name == old_name { return :unchanged }
+  if @stations.has(new_name) { fail Refusal.name_taken }
+
+  // The station is moved, since there may be no memory for a copy of its records.
+  station = @stations.swap_remove(old_name) else panic("the station was just found")
+  @stations[new_name] = station
+  :renamed
+}
+
 // What a crew is told about a reading. `status` is the station's, with all that's been filed.
 pub data Receipt { filing: Filing, reading: Reading, status: Status }
 

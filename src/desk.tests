@@ -85,6 +85,49 @@ test "a correction counts toward the limit, and is refused for that only after a
   expect state.void("A", correcting(failure, -701)).amendment == :duplicate
 }
 
+test "a renamed station is the same station, and the others are left alone" {
+  var state = new()
+  for name in [long_name(1), long_name(2), long_name(3)] {
+    add_station(edit state, name, 3 + state.stations.size, 2)
+    void_some(edit state, name, 2)
+  }
+
+  before = copy state.stations
+  old_name = long_name(each(1..=3))
+  expect state.rename(old_name, "NEW") == :renamed
+  expect state.stations.size == 3 and not state.stations.has(old_name)
+  for name, station in before {
+    expect state.stations[if name == old_name { "NEW" } else { name }] == station
+  }
+}
+
+test "a rename never takes another station's name, even if that one has no readings" {
+  var state = new()
+  add_station(edit state, "A", 3, 2)
+  add_station(edit state, "B", each(0, 2), 1)
+  before = copy state.stations
+
+  expect state.rename("A", "B") fails :name_taken
+  expect state.rename("B", "A") fails :name_taken
+  expect state.rename("Z", each("A", "Y", "Z")) fails :unknown_station
+  expect state.rename("A", "A") == :unchanged
+  expect state.stations == before
+}
+
+// A server that's nearly full still takes commands, and has no room for a second copy of a station.
+test "renaming a station again and again takes no memory for its records" {
+  var saved = new()
+  add_station(edit saved, long_name(0), 400, 400)
+  void_some(edit saved, long_name(0), 2)
+
+  records_size = bytes.memory_size(saved) else panic("a desk can be measured")
+  expect tasks.isolated(tasks.Limits { memory: records_size * 125 / 100 }, () => {
+    var state = copy saved
+    for number in 0..10_000 { _ = state.rename(long_name(number), long_name(number + 1)) }
+    state.stations.keys()
+  }) == [long_name(10_000)]
+}
+
 // The engine reads a snapshot back row by row, even when memory is nearly full.
 test "a snapshot's rows are small, however long the histories and audits that they bring back" (
   sizes: [(SurveyCount, CrewCount); 2],

@@ -264,6 +264,7 @@ pub fn format_refusal(reason: Refusal) -> Text {
     :bad_engineer => "bad_engineer"
     :bad_reason => "bad_reason"
     :unknown_station => "unknown_station"
+    :name_taken => "name_taken"
     :unknown_reading => "unknown_reading"
     :voided => "voided"
     :no_change => "no_change"

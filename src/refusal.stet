@@ -11,6 +11,7 @@ pub type Refusal =
   | bad_engineer
   | bad_reason
   | unknown_station
+  | name_taken
   | unknown_reading
   | voided
   | no_change

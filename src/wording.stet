@@ -54,6 +54,7 @@ pub spec fn refusal(reason: Refusal) -> [u8] {
     :bad_engineer => "ERR bad_engineer\n"
     :bad_reason => "ERR bad_reason\n"
     :unknown_station => "ERR unknown_station\n"
+    :name_taken => "ERR name_taken\n"
     :unknown_reading => "ERR unknown_reading\n"
     :voided => "ERR voided\n"
     :no_change => "ERR no_change\n"

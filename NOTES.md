@@ -35,5 +35,6 @@ A reading "stands" until it's voided. Surveys are made of the standing readings 
 - Tabs and other ASCII white space part a reason's words as spaces do, and the 200 characters are counted once each gap is one space.
 - An audit keeps the order of the voidings even if the clock goes back. Its times leave out the fraction of a second.
 - The desk keeps no record of a station's earlier names.
+- A connection whose first line is an HTTP request line is closed with no reply, since a web page could have sent it. `RENAME A HTTP/1.1` is such a line, so send that one in lower case, or after another request.
 - A segment's two ends may come in either order. Stations that share a position are listed by name.
 - No valid reading is too negative to pass, and a compliant status doesn't expire.

@@ -4,7 +4,7 @@ import bytes { Bytes }
 import time
 import server/state_machine
 import ./audit { Voiding }
-import ./desk { Desk, Placement, Position, Receipt, Ruling }
+import ./desk { Desk, Placement, Position, Receipt, Renaming, Ruling }
 import ./history { History }
 import ./names { Name }
 import ./queries { Inquiry, Outcome }
@@ -17,6 +17,7 @@ pub type Command =
   | place(name: Name, position: Position)
   | file(name: Name, date: time.Date, reading: Reading, today: time.Date)
   | void(name: Name, voiding: Voiding)  // A correction is one command, so it's never half done.
+  | rename(old_name: Name, new_name: Name)
 
 pub Command is Bytes
 
@@ -25,7 +26,7 @@ pub proof fn command_reads_back(command: Command) {
   claim bytes.try_decode<Command>(bytes.encode(command)) == command
 }
 
-pub type Answer = placed(Placement) | filed(Receipt) | ruled(Ruling)
+pub type Answer = placed(Placement) | filed(Receipt) | ruled(Ruling) | named(Renaming)
 
 spec fn files(command: Command, name: Name, date: time.Date, reading: Reading) -> Bool {
   command is :file(station, day, filed, _) and station == name and day == date and filed == reading
@@ -160,5 +161,6 @@ pub fn execute(edit state: Desk, command: Command) -> Answer {
     :place(name, position) => :placed(state.place(name, position))
     :file(name, date, reading, today) => :filed(state.file(name, date, reading, today))
     :void(name, voiding) => :ruled(state.void(name, voiding))
+    :rename(old_name, new_name) => :named(state.rename(old_name, new_name))
   }
 }

@@ -506,11 +506,18 @@ test "a reason has 1 to 200 printable characters, once its gaps are single space
   })
 }
 
-fn records(connection: Str) -> List<Text> {
-  ["A", "B", "C", "D"].flat_map(name => [
-    ask(connection, "HISTORY {name}"),
-    ask(connection, "AUDIT {name}"),
-  ])
+fn records(connection: Str, stations: [Str] = ["A", "B", "C", "D"]) -> List<Text> {
+  stations.flat_map(name => [ask(connection, "HISTORY {name}"), ask(connection, "AUDIT {name}")])
+}
+
+// Leaves stations A to D, each with an audit.
+fn void_and_correct_at_four_stations() {
+  correct_a_lost_sign()
+  retry_and_correct_again()
+  void_a_false_pass()
+  void_a_survey_between_two()
+  void_both_crews()
+  refuse_corrections()
 }
 
 test "a voiding that doesn't fit on the disk changes nothing, and one that isn't synced can be retried" {
@@ -541,12 +548,7 @@ test "a voiding that doesn't fit on the disk changes nothing, and one that isn't
 
 test "histories and audits are the same after a kill and after a clean stop, times and all" {
   with_server(() => {
-    correct_a_lost_sign()
-    retry_and_correct_again()
-    void_a_false_pass()
-    void_a_survey_between_two()
-    void_both_crews()
-    refuse_corrections()
+    void_and_correct_at_four_stations()
     before = records("before")
 
     for ending in ["kill", "stop"] {
@@ -562,6 +564,131 @@ test "histories and audits are the same after a kill and after a clean stop, tim
         ),
       ])
     }
+  })
+}
+
+fn rename_with_records() {
+  before = records("a", ["B"])
+  history = [
+    "OK 3 200 deficient 0/2",
+    "2026-01-05 N CSE -700 -700 fail deficient 0/2",
+    "2026-02-02 N CSE -900 -900 pass deficient 1/2 CSE",
+    "2026-03-02 N CSE -90 -90 fail deficient 0/2",
+  ].join(" | ")
+
+  converse("a", [
+    ("RENAME B TS-14", "OK renamed"),
+    ("HISTORY TS-14", history),
+    ("AUDIT TS-14", "OK 1 | TIME KIM 2026-03-02 N CSE -9000 -9000 pass voided Typing slip"),
+    ("HISTORY B", "ERR unknown_station"),
+  ])
+
+  expect records("a", ["TS-14"]) == before
+}
+
+test "a station's records go with its name, and what was voided stays voided" {
+  with_server(() => {
+    void_a_false_pass()
+    rename_with_records()
+    converse("a", [
+      ("FILE TS-14 2026-03-02 N CSE -9000", "ERR voided"),
+      ("FILE TS-14 2026-03-02 N CSE -90", "OK duplicate -90 fail deficient 0/2"),
+      ("VOID B 2026-03-02 N CSE -90 KIM slip", "ERR unknown_station"),
+      ("RENAME B TS-14", "ERR unknown_station"),
+    ])
+  })
+}
+
+fn rename_between_two_passes() {
+  converse("a", [
+    ("FILE TS-14 2026-04-06 N CSE -900", "OK stored -900 pass deficient 1/2 CSE"),
+    ("rename ts-14 ts-14a", "OK renamed"),
+    ("FILE TS-14 2026-05-04 N CSE -900", "ERR unknown_station"),
+    ("FILE TS-14A 2026-05-04 N CSE -900", "OK stored -900 pass compliant"),
+    ("VOID TS-14A 2026-04-06 N CSE -900 KIM Wrong station", "OK voided deficient 1/2 CSE"),
+  ])
+}
+
+test "a station that needed one more pass still needs just that one after a rename" {
+  with_server(() => {
+    void_a_false_pass()
+    rename_with_records()
+    rename_between_two_passes()
+  })
+}
+
+const ts_14a_line: Str = "TS-14A 100 2026-05-04 deficient 1/2 CSE"
+const ts_20_line: Str = "TS-20 100 2026-03-02 deficient 0/2"
+
+fn rename_at_a_shared_position() {
+  converse("a", [
+    ("STATION TS-14A 100", "OK moved"),
+    ("DEFICIENT 0 1000", "OK 2 | A 100 2026-03-02 deficient 0/2 | {ts_14a_line}"),
+    ("RENAME A TS-20", "OK renamed"),
+    ("DEFICIENT 0 1000", "OK 2 | {ts_14a_line} | {ts_20_line}"),
+  ])
+}
+
+test "stations that share a position are listed by their new names" {
+  with_server(() => {
+    void_and_correct_at_four_stations()
+    rename_with_records()
+    rename_between_two_passes()
+    rename_at_a_shared_position()
+  })
+}
+
+fn refuse_renames() {
+  converse("a", [
+    ("RENAME C c", "OK unchanged"),
+    ("RENAME Z Y", "ERR unknown_station"),
+    ("RENAME Z Z", "ERR unknown_station"),
+    ("RENAME Z C", "ERR unknown_station"),
+    ("RENAME C d", "ERR name_taken"),
+    ("RENAME Z Y!", "ERR bad_station"),
+    ("RENAME C! Y", "ERR bad_station"),
+    ("RENAME C {"Y".repeat(65)}", "ERR bad_station"),
+  ])
+
+  reply = write_bytes("a", "RENAME C TS 21\n", 1s)
+  expect reply.bytes() == "ERR bad_request\n" and reply.is_closed()
+}
+
+test "a rename that's refused changes nothing" {
+  with_server(() => {
+    void_and_correct_at_four_stations()
+    before = records("before")
+    refuse_renames()
+    expect ask("b", each("RENAME", "RENAME C")) == "ERR bad_request"
+    expect records("after") == before
+  })
+}
+
+test "a line's tags can be shifted along, and a station that takes an old name starts empty" {
+  with_server(() => {
+    void_and_correct_at_four_stations()
+    before = records("a")
+    converse("a", [
+      ("RENAME D E", "OK renamed"),
+      ("RENAME C D", "OK renamed"),
+      ("RENAME D E", "ERR name_taken"),  // A late retry doesn't rename the next station too.
+      ("STATION C 7", "OK added"),
+    ])
+
+    expect records("a", ["A", "B", "D", "E"]) == before
+    expect records("a", ["C"]) == ["OK 0 7 unsurveyed", "OK 0"]
+  })
+}
+
+test "a rename may give any name, but not as a first line that's also a web browser's" {
+  with_station(() => {
+    name = each("HTTP/1.1", "HTTP/2.0", "/", "X".repeat(64))
+    expect ask("setup", "RENAME TS-1 {name}") == "OK renamed"
+    expect ask("first", "RENAME {name} /A") == "OK renamed"
+
+    reply = write_bytes("browser", "RENAME /A HTTP/1.1\r\n", 1s)
+    expect reply.bytes().is_empty() and reply.is_closed()
+    expect ask("lower-case", "rename /a http/1.1") == "OK renamed"
   })
 }
 

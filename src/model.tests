@@ -87,6 +87,20 @@ pub fn Route.place(edit self, name: Str, meters: Int) -> Text {
   if replace(edit post.meters, meters) == meters { "OK unchanged\n" } else { "OK moved\n" }
 }
 
+pub fn Route.rename(edit self, old_name: Str, new_name: Str) -> Text {
+  if not @posts.has(old_name) { return "ERR unknown_station\n" }
+  if old_name == new_name { return "OK unchanged\n" }
+  if @posts.has(new_name) { return "ERR name_taken\n" }
+
+  var renamed = Map<Text, Post>()
+  for name, post in @posts {
+    renamed[if name == old_name { new_name } else { name }] = post
+  }
+
+  @posts = renamed
+  "OK renamed\n"
+}
+
 pub fn Route.file(edit self, name: Str, entry: Entry) -> Text {
   edit post = @posts.get(name) else return "ERR unknown_station\n"
   if post.voided.has(entry) { return "ERR voided\n" }

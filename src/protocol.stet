@@ -40,6 +40,8 @@ pub fn parse(line: [u8], now: Moment) -> Request? {
   prove every word in words { word == word.upper_ascii() }
   match text.upper_ascii().words().list() {
     ["STATION", name, position] => :command(:place(parse_station(name), parse_position(position)))
+    ["RENAME", old_name, new_name] =>
+      :command(:rename(parse_station(old_name), parse_station(new_name)))
     ["FILE", name, date, crew, electrode, potential] => :command(
       :file(
         parse_station(name),
@@ -154,6 +156,7 @@ pub fn format_answer(answer: Answer) -> Text {
     :filed(receipt) =>
       "OK {receipt.filing.name} {format_verdict(receipt.reading)} {format_status(receipt.status)}\n"
     :ruled(ruling) => format_ruling(ruling)
+    :named(renaming) => "OK {renaming.name}\n"
   }
 }
 

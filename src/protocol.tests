@@ -33,7 +33,7 @@ test "every reply agrees with the model" (uploads: List<Upload>) {
   check_steps(uploads.map(upload => Step.file(upload)))
 }
 
-test "every reply agrees with the model while stations move and readings are voided" (
+test "every reply agrees with the model while stations are moved and renamed, and readings are voided" (
   taken: List<Step>,
 ) {
   check_steps(taken)

@@ -25,6 +25,7 @@ pub data Target { upload: Upload, pick: u8? }
 
 pub type Step =
   | place(Site, Meters)
+  | rename(Site, Site)
   | file(Upload)
   | refile(Target)
   | void(Target)
@@ -78,6 +79,10 @@ pub fn take_step(edit route: Route, step: Step) -> Exchange {
     :place(site, meters) => Exchange {
       request: "STATION {site.name} {meters}",
       reply: route.place(site.name.upper_ascii(), meters),
+    }
+    :rename(from, to) => Exchange {
+      request: "RENAME {from.name} {to.name}",
+      reply: route.rename(from.name.upper_ascii(), to.name.upper_ascii()),
     }
     :file(upload) => file(edit route, upload.site, entry_of(upload))
     :refile(target) => file(edit route, target.upload.site, entry_at(route, target))

@@ -132,6 +132,8 @@ pub spec fn is_command(words: [[u8]], typed: [[u8]], now: Moment, command: Comma
   match command {
     :place(name, position) =>
       words is ["STATION", station, meters] and station == name and parsed_int(meters) == position
+    :rename(old_name, new_name) =>
+      words is ["RENAME", from, to] and from == old_name and to == new_name
     :file(name, date, reading, today) => words is ["FILE", station, day, crew, used, millivolts]
       and station == name
       and time.parsed_date(day) == date

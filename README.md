@@ -67,6 +67,16 @@ A request is one line of words, in upper or lower case, that ends with a newline
 | `too_many_stations`, `too_many_readings` | The limits are 100,000 stations, and 20,000 readings at each, counting the voided ones. `VOID` works at a full station |
 | `no_room` | The server's disk or memory is full |
 
+## Putting back a reading that was voided by mistake
+A voiding is final, so that crew's name can't file the same values again for that station and date. Find the reading in the station's `AUDIT`, and file it with the same date, electrode and potential, under the crew's name with a mark:
+
+    > VOID TS-9 2026-03-02 NORTH CSE -790 KIM Dry electrode
+    OK voided unsurveyed
+    > FILE TS-9 2026-03-02 NORTH+2 CSE -790
+    OK stored -790 fail deficient 0/2
+
+It then joins that date's survey, and the audit keeps its line. If the mistake was a `CORRECT`, void the values that it stored as well. If the marked name has been used for that date, go on to `NORTH+3`, and shorten a name that has no room for the mark. It's a filing like any other, so a full station refuses it.
+
 ## What's proved
 **The rules**
 - A reading is converted by its electrode's offset, and passes exactly when it's at or below that electrode's limit: CSE -850, SCE -780, SSC -800 or ZINC +250 mV.

@@ -692,6 +692,27 @@ test "a rename may give any name, but not as a first line that's also a web brow
   })
 }
 
+fn put_back_a_failure() {
+  converse("b", [("FILE D 2026-01-05 S+2 SCE -779", "OK stored -849 fail deficient 0/2")])
+}
+
+test "a failure that's put back under a marked name joins its date's survey, and the audit stays" {
+  with_server(() => {
+    void_both_crews()
+    audit = ask("a", "AUDIT D")
+    expect ask("a", "FILE D 2026-01-05 N+2 SCE -780") == "OK stored -850 pass compliant"
+    put_back_a_failure()
+
+    expect ask("a", "FILE D 2026-01-05 S SCE -779") == "ERR voided"
+    expect ask("a", "AUDIT D") == audit
+    expect ask("a", "HISTORY D") == """
+      OK 2 400 deficient 0/2
+      2026-01-05 N+2 SCE -780 -850 pass deficient 0/2
+      2026-01-05 S+2 SCE -779 -849 fail deficient 0/2
+      """
+  })
+}
+
 // Past 120 lines, the server finds the memory for a report and then asks the engine again.
 test "a long report is whole, even if it grows while it's being asked for" {
   with_station(() => {

@@ -168,8 +168,8 @@ fn corrected_records(potential: Int) -> (Text, Text) {
   (model.history(500, [Entry { ..slip, potential }]), "OK 1\n{line}\n")
 }
 
-fn records(connection: Str) -> (Text, Text) {
-  (ask(connection, "HISTORY TS-1"), model.without_times(ask(connection, "AUDIT TS-1")))
+fn records(connection: Str, station: Str = "TS-1") -> (Text, Text) {
+  (ask(connection, "HISTORY {station}"), model.without_times(ask(connection, "AUDIT {station}")))
 }
 
 test "when engineers correct one reading at once as its crew retries, just one correction is made" {
@@ -230,5 +230,92 @@ test "whatever fails as a shutdown takes its snapshot, a voided reading stays vo
 
     expect file("last", slip) == "ERR voided"
     expect records("last") == corrected_records(-900)
+  })
+}
+
+const unknown: Text = "ERR unknown_station\n"
+
+// The same as `with_station`, once the slip has been filed and corrected.
+fn with_corrected_station(scenario: fn()) {
+  with_station(() => {
+    expect file("crew", slip) == "OK stored"
+    expect correct_slip("kim", -900) == "OK corrected -900 pass compliant\n"
+    scenario()
+  })
+}
+
+test "when a station is given two names at once as a crew files, it gets one and loses nothing" {
+  with_corrected_station(() => {
+    (first, second, filing) = simulate(
+      only: [],
+      () => tasks.all(
+        () => ask("kim", "RENAME TS-1 A"),
+        () => ask("lee", "RENAME TS-1 B"),
+        () => file("crew", all_entries[1]),
+      ),
+    )
+
+    expect [first, second].sorted() == [unknown, "OK renamed\n"]
+    expect filing is "OK stored" | "ERR unknown_station"
+    var entries: List<Entry> = [Entry { ..slip, potential: -900 }]
+    if filing == "OK stored" { entries.push(all_entries[1]) }
+
+    (winner, loser) = if first == unknown { ("B", "A") } else { ("A", "B") }
+    expect records("last", winner) == (model.history(500, entries), corrected_records(-900).1)
+    for name in ["TS-1", loser] { expect records("last", name) == (unknown, unknown) }
+  })
+}
+
+test "when two stations are given one name at once, just one gets it, and both keep their records" {
+  with_corrected_station(() => {
+    expect ask("setup", "STATION TS-2 7") == "OK added\n"
+    names = ["TS-1", "TS-2"]
+    before = names.map(name => records("setup", name))
+    replies = simulate(only: [], () => tasks.map(names, name => ask(name, "RENAME {name} NEW")))
+
+    expect replies.sorted() == ["ERR name_taken\n", "OK renamed\n"]
+    for i, name in names {
+      expect records("last", if replies[i] == "OK renamed\n" { "NEW" } else { name }) == before[i]
+    }
+  })
+}
+
+test "whatever fails, a station has one of its two names, and the new one if that was confirmed" {
+  with_corrected_station(() => {
+    (reply, _) =
+      simulate(() => tasks.all(() => ask("kim", "RENAME TS-1 NEW"), () => file("crew", slip)))
+
+    // A reply mustn't get ahead of the disk.
+    power_loss()
+    start([])
+
+    kept = corrected_records(-900)
+    gone = (unknown, unknown)
+    found = (records("after"), records("after", "NEW"))
+    if reply.starts_with("OK") or found.0 == gone {
+      expect found == (gone, kept)
+      expect ask("after", "RENAME TS-1 NEW") == unknown
+    } else {
+      expect found == (kept, gone)
+      expect ask("after", "RENAME TS-1 NEW") == "OK renamed\n"
+    }
+  })
+}
+
+test "whatever fails as a shutdown takes its snapshot, a renamed station has just its new name" {
+  with_corrected_station(() => {
+    // The log then has a rename that would take the new TS-1, if it were run a second time.
+    for request in ["RENAME TS-1 A", "RENAME A B", "STATION TS-1 7"] {
+      expect ask("kim", request).starts_with("OK")
+    }
+
+    simulate(() => {
+      send_sigterm()
+      start([])
+    })
+
+    expect records("last", "B") == corrected_records(-900)
+    expect records("last", "A") == (unknown, unknown)
+    expect records("last") == (model.history(7, []), "OK 0\n")
   })
 }

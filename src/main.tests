@@ -713,6 +713,56 @@ test "a failure that's put back under a marked name joins its date's survey, and
   })
 }
 
+test "renamed stations are the same after a kill and after a clean stop, times and all" {
+  with_server(() => {
+    void_and_correct_at_four_stations()
+    rename_with_records()
+    rename_between_two_passes()
+    rename_at_a_shared_position()
+    refuse_renames()
+    put_back_a_failure()
+    names: List<Str> = ["A", "B", "C", "D", "TS-14", "TS-14A", "TS-20"]
+    before = records("before", names)
+
+    for ending in ["kill", "stop"] {
+      wait(5s)
+      if ending == "kill" { kill() } else { send_sigterm() }
+      start([])
+      expect records(ending, names) == before
+      converse(ending, [
+        ("AUDIT A", "ERR unknown_station"),
+        (
+          "DEFICIENT 0 1000",
+          "OK 3 | {ts_14a_line} | {ts_20_line} | D 400 2026-01-05 deficient 0/2",
+        ),
+      ])
+    }
+  })
+}
+
+test "a rename that doesn't fit on the disk changes nothing, and one that isn't synced can be retried" {
+  with_server(() => {
+    void_a_false_pass()
+    before = records("a", ["B", "NEW"])
+    if each(true, false) {
+      set_disk_fault(:full)
+      expect ask("a", "RENAME B NEW") == "ERR no_room"
+      expect records("a", ["B", "NEW"]) == before
+    } else {
+      set_disk_fault(:error)
+      expect ask("a", "RENAME B NEW") == "ERR try_again"
+    }
+
+    set_disk_fault(:ok)
+    wait(10s)
+    was_done = records("b", ["NEW", "B"]) == before
+    expect ask("b", "RENAME B NEW") == if was_done { "ERR unknown_station" } else { "OK renamed" }
+    power_loss()
+    start([])
+    expect records("c", ["NEW", "B"]) == before
+  })
+}
+
 // Past 120 lines, the server finds the memory for a report and then asks the engine again.
 test "a long report is whole, even if it grows while it's being asked for" {
   with_station(() => {

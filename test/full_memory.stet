@@ -40,6 +40,7 @@ fn fill(port: net.Port) {
 
   _ = tasks.map_index(crew_count, crew => fail_until_full(port, crew))
   correct_until_full(edit client)
+  client.check("RENAME LAST OTHER", "ERR no_room")
 }
 
 // The crews' connections may have left a little room as they closed.

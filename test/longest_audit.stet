@@ -1,5 +1,5 @@
 // Voids and corrects readings at full stations on the built server, and checks the longest audit
-// before and after each kind of restart. The test runner sets PROGRAM and PORT.
+// before and after a rename and each kind of restart. The test runner sets PROGRAM and PORT.
 import exec
 import net
 import settings
@@ -24,14 +24,15 @@ fn void_at_full_station(port: net.Port) {
   client.check("VOID E 2026-01-05 C1 CSE -900 KIM slip", "OK voided compliant")
 }
 
-fn check_full(port: net.Port) -> List<Text> {
+// `surveyed` is the name that station E has now, and `audited` is F's.
+fn check_full(port: net.Port, surveyed: Str, audited: Str) -> List<Text> {
   var client = Client(port)
-  client.check("FILE E 2026-01-05 C1 CSE -800", "ERR too_many_readings")
-  client.check("FILE E 2026-01-05 C1 CSE -900", "ERR voided")
-  client.check("FILE F 2026-01-05 C1 CSE -900", "ERR too_many_readings")
-  client.check("HISTORY F", "OK 0 0 unsurveyed")
+  client.check("FILE {surveyed} 2026-01-05 C1 CSE -800", "ERR too_many_readings")
+  client.check("FILE {surveyed} 2026-01-05 C1 CSE -900", "ERR voided")
+  client.check("FILE {audited} 2026-01-05 C1 CSE -900", "ERR too_many_readings")
+  client.check("HISTORY {audited}", "OK 0 0 unsurveyed")
 
-  client.check("AUDIT F", "OK {reading_count}")
+  client.check("AUDIT {audited}", "OK {reading_count}")
   lines = List.filled_by(reading_count, _ => client.next_line())
   if Set.of(lines).size != reading_count or not lines.all(line => line.ends_with(longest_reason)) {
     panic("the audit has a wrong line")
@@ -47,13 +48,18 @@ fn main() {
   var client = Client(port)
   client.check("STATION F 0", "OK added")
   give_long_audit(port, "F", reading_count)
-  audit = check_full(port)
+  audit = check_full(port, "E", "F")
+
+  client.check("RENAME E TS-30", "OK renamed")
+  client.check("FILE TS-30 2026-02-02 N CSE -900", "ERR too_many_readings")
+  client.check("RENAME F TS-31", "OK renamed")
+  if check_full(port, "TS-30", "TS-31") != audit { panic("a rename changed the audit") }
   _ = exec.stop(first, :kill, 10s)
 
   // The first of these starts replays the log, and the second loads a snapshot of everything.
   for _ in 0..2 {
     server = start_server(port)
-    if check_full(port) != audit { panic("a restart changed the audit") }
+    if check_full(port, "TS-30", "TS-31") != audit { panic("a restart changed the audit") }
     stop_cleanly(server)
   }
 }

@@ -53,6 +53,16 @@ spec fn corrects_to(
     and desk.is_correction_to(voiding, date, reading)
 }
 
+// Where a name's records are after a command. A rename trades its two names, so the old one is left
+// as the new one was, with no station.
+spec fn name_after(command: Command, has_succeeded: Bool, name: Name) -> Name {
+  match command {
+    :rename(old_name, new_name) if has_succeeded and name == old_name => new_name
+    :rename(old_name, new_name) if has_succeeded and name == new_name => old_name
+    else => name
+  }
+}
+
 pub fn execute(edit state: Desk, command: Command) -> Answer {
   // A panic here would end the server. The exception is a count of readings that overflows an Int,
   // which would take more of them than memory can hold.
@@ -66,7 +76,7 @@ pub fn execute(edit state: Desk, command: Command) -> Answer {
   claim every name: Name {
     every date: time.Date {
       every reading: Reading {
-        state.holds(name, date, reading)
+        state.holds(name_after(command, succeeds, name), date, reading)
           == (((old state).holds(name, date, reading)
               and not (succeeds and voids(command, name, date, reading)))
             or (succeeds and files(command, name, date, reading))
@@ -84,7 +94,7 @@ pub fn execute(edit state: Desk, command: Command) -> Answer {
         and (old state).holds(name, voiding.date, voiding.reading) {
       state.audit_of(name) == (old state).audit_of(name) + [voiding]
     } else {
-      state.audit_of(name) == (old state).audit_of(name)
+      state.audit_of(name_after(command, succeeds, name)) == (old state).audit_of(name)
     }
   }
 
@@ -94,15 +104,18 @@ pub fn execute(edit state: Desk, command: Command) -> Answer {
       every reading: Reading {
         if (old state).is_voided(name, date, reading)
             or (succeeds and voids(command, name, date, reading)) {
-          state.is_voided(name, date, reading) and not state.holds(name, date, reading)
+          state.is_voided(name_after(command, succeeds, name), date, reading)
+            and not state.holds(name_after(command, succeeds, name), date, reading)
         }
       }
     }
+  } by {
+    cases command
   }
 
   // **Positions.** A station is only added or moved by a request to place that station.
   claim every name: Name {
-    state.position_of(name)
+    state.position_of(name_after(command, succeeds, name))
       == if succeeds and command is :place(placed, position) and placed == name {
         position
       } else {
@@ -117,6 +130,25 @@ pub fn execute(edit state: Desk, command: Command) -> Answer {
     } else {
       fails Refusal.too_many_stations
     }
+  }
+
+  // **Renames.** One is refused just when there's no such station, or another has the new name.
+  claim if command is :rename(old_name, new_name) {
+    if not (old state).stations.has(old_name) {
+      fails Refusal.unknown_station
+    } else if new_name == old_name {
+      succeeds and result == :named(:unchanged) and state.stations == old state.stations
+    } else if (old state).stations.has(new_name) {
+      fails Refusal.name_taken
+    } else {
+      succeeds and result == :named(:renamed) and not state.stations.has(old_name)
+    }
+  }
+
+  // An engineer is shown the same history and audit under the new name as under the old.
+  claim if succeeds and command is :rename(old_name, new_name) {
+    queries.look_up(state, :history(new_name)) == queries.look_up(old state, :history(old_name))
+      and queries.look_up(state, :audit(new_name)) == queries.look_up(old state, :audit(old_name))
   }
 
   // A reading is confirmed unless there's a reason to refuse it, and the refusal gives a true one.

@@ -38,14 +38,13 @@ fn Station.new(position: Position, take past: History) -> Station {
 
 pub type Desk { pub readonly stations: Map<Name, Station> = Map() }
   // No command removes a station, or loses or changes a line of its audit. A reading that stops
-  // standing is in the audit.
+  // standing is in the audit. A station that loses its name is whole under one that was free.
   claim every method except [restore] { keeps_readings(old self, self) }
 
 spec fn keeps_readings(was: Desk, now: Desk) -> Bool {
-  every name, station in was.stations {
-    now.stations.has(name)
-      and station.audit.is_prefix_of(now.stations[name].audit)
-      and every date: time.Date {
+  was.stations.size <= now.stations.size and every name, station in was.stations {
+    if now.stations.has(name) {
+      station.audit.is_prefix_of(now.stations[name].audit) and every date: time.Date {
         every reading: Reading {
           if station.history.holds(date, reading) {
             now.stations[name].history.holds(date, reading)
@@ -53,6 +52,11 @@ spec fn keeps_readings(was: Desk, now: Desk) -> Bool {
           }
         }
       }
+    } else {
+      any new_name, renamed in now.stations {
+        renamed == station and not was.stations.has(new_name)
+      }
+    }
   }
 }
 
@@ -124,6 +128,19 @@ pub type Renaming = renamed | unchanged
 
 // Gives a station a name that no other has.
 pub fn Desk.rename(edit self, old_name: Name, new_name: Name) -> Renaming {
+  claim if succeeds and result is :renamed {
+    @stations.get(new_name) == (old @stations).get(old_name) and not @stations.has(old_name)
+  } else {
+    identical(self, old self)
+  }
+
+  // No other station changes, not even one that has the name that was asked for.
+  claim every other, station in old @stations {
+    other == old_name or @stations.get(other) == station
+  }
+
+  claim @stations.size == (old @stations).size
+
   if not @stations.has(old_name) { fail Refusal.unknown_station }
   if new_name == old_name { return :unchanged }
   if @stations.has(new_name) { fail Refusal.name_taken }

@@ -150,6 +150,7 @@ pub fn format_answer(answer: Answer) -> Text {
   claim if answer is :placed(placement) { result == wording.placement(placement) }
   claim if answer is :filed(receipt) { result == wording.receipt(receipt) }
   claim if answer is :ruled(ruling) { result == wording.ruling(ruling) }
+  claim if answer is :named(renaming) { result == wording.renaming(renaming) }
 
   match answer {
     :placed(placement) => "OK {placement.name}\n"

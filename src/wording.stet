@@ -3,7 +3,7 @@
 import time
 import ./audit { Voiding }
 import ./commands { Command }
-import ./desk { Placement, Position, Receipt, Ruling }
+import ./desk { Placement, Position, Receipt, Renaming, Ruling }
 import ./queries { Finding, Query, StationHistory }
 import ./readings { Electrode, Millivolts, Reading }
 import ./refusal { Refusal }
@@ -39,6 +39,13 @@ pub spec fn placement(given: Placement) -> [u8] {
   match given {
     :added => "OK added\n"
     :moved => "OK moved\n"
+    :unchanged => "OK unchanged\n"
+  }
+}
+
+pub spec fn renaming(given: Renaming) -> [u8] {
+  match given {
+    :renamed => "OK renamed\n"
     :unchanged => "OK unchanged\n"
   }
 }
@@ -189,8 +196,9 @@ spec fn is_between(word: [u8], least: Int, most: Int) -> Bool {
 // These words, in capitals, are a request in which the value that `reason` blames isn't valid.
 pub spec fn has_wrong_value(words: [[u8]], reason: Refusal) -> Bool {
   match reason {
-    :bad_station =>
-      words is ["STATION" | "FILE" | "HISTORY" | "AUDIT", station, ..] and not is_name(station)
+    :bad_station => (words is ["STATION" | "FILE" | "HISTORY" | "AUDIT", station, ..]
+        and not is_name(station))
+      or (words is ["RENAME", from, to] and not (is_name(from) and is_name(to)))
     :bad_position => (words is ["STATION", _, meters] and not is_between(meters, 0, 100_000_000))
       or (words is ["DEFICIENT", from, to]
         and not (is_between(from, 0, 100_000_000) and is_between(to, 0, 100_000_000)))

@@ -110,6 +110,7 @@ pub fn execute(edit state: Desk, command: Command) -> Answer {
       }
     }
   } by {
+    desk.nothing_voided_stands(state)
     cases command
   }
 

@@ -68,6 +68,16 @@ pub spec fn Desk.is_voided(self, name: Name, date: time.Date, reading: Reading) 
   @stations.get(name) is some(station) and station.is_voided(date, reading)
 }
 
+pub proof fn nothing_voided_stands(state: Desk) {
+  claim every name: Name {
+    every date: time.Date {
+      every reading: Reading {
+        not (state.is_voided(name, date, reading) and state.holds(name, date, reading))
+      }
+    }
+  }
+}
+
 pub spec fn Desk.audit_of(self, name: Name) -> [Voiding] {
   if @stations.get(name) is some(station) { station.audit } else { [] }
 }

@@ -4,7 +4,7 @@
 The ticket on renaming leaves these open. Each has the answer that the program gives today.
 
 1. **What if another station has the new name?** The rename gets `ERR name_taken`, and changes nothing. To go ahead would lose that station's readings and audit, against rule 6. That's so even if it has no readings, since no request removes a station. So a station that was once registered again under its right name can't be joined with its first records. Should there be a way to merge two stations, or to remove an empty one?
-2. **May an old name be used again?** Yes, at once, by `STATION` or `RENAME`, so that a line's tags can be shifted along. But a request means the station that has the name when it arrives. A late retry of `STATION` registers the old name as a new, empty station. Once a name has been used again, a late `FILE` under it is a reading of that other station, even if the first has the same values or has voided them. Should an old name be held back for a time?
+2. **May an old name be used again?** Yes, at once, by `STATION` or `RENAME`, so that a line's tags can be shifted along. But a request means the station that has the name when it arrives. A late retry of `STATION` registers the old name as a new, empty station. Once a name has been used again, a late `FILE` under it is a reading of that other station, even if the first has the same values or has voided them. Likewise a late `RENAME` renames that other station, if its new name is free again. Should an old name be held back for a time?
 
 ## What must always hold
 A reading "stands" until it's voided. Surveys are made of the standing readings alone, so a date with none is no survey. A reading belongs to its station, whatever that's later named.

@@ -1,6 +1,6 @@
 # Test Station Survey Desk
 
-A TCP server where a pipeline's crews file their test station readings. It converts each reading to the copper sulfate reference, judges it against -850 mV, and marks the station compliant or deficient. A deficient station recovers only after two consecutive surveys pass with the same type of electrode. All of a station's readings from one date are one survey. An engineer can void or correct a wrong reading, and the station's audit then shows who did, and why. NOTES.md has the open questions and the finer rules.
+A TCP server where a pipeline's crews file their test station readings. It converts each reading to the copper sulfate reference, judges it against -850 mV, and marks the station compliant or deficient. A deficient station recovers only after two consecutive surveys pass with the same type of electrode. All of a station's readings from one date are one survey. An engineer can void or correct a wrong reading, and the station's audit then shows who did, and why. A station can be renamed, and keeps its records. NOTES.md has the open questions and the finer rules.
 
     stet build
     tmp/main --listen 127.0.0.1:7850 --data data
@@ -33,10 +33,13 @@ A request is one line of words, in upper or lower case, that ends with a newline
     > AUDIT TS-14
     OK 1
     2027-01-07T13:20:05Z KIM 2026-05-04 SOUTH ZINC 175 -925 pass corrected ZINC 275 Field book, p. 12
+    > RENAME TS-14 TS-14A
+    OK renamed
 
 | Request | What it does | Reply |
 |-|-|-|
 | `STATION name meters` | Registers a station at a distance along the route, or corrects that distance | `OK added`, `OK moved` or `OK unchanged` |
+| `RENAME old-name new-name` | Gives a station a name that no other has. It keeps its position, readings, audit and status, and gains no audit line | `OK renamed`, or `OK unchanged` if that's its name already |
 | `FILE station date crew electrode millivolts` | Files a reading | `OK stored` or `OK duplicate`, then the converted potential, `pass` or `fail`, and the station's status |
 | `VOID station date crew electrode millivolts engineer reason` | Voids the reading that has all five values | `OK voided` or `OK duplicate`, then the station's status |
 | `CORRECT station date crew electrode millivolts new-electrode new-millivolts engineer reason` | Voids that reading and stores the new values in its place, in one step | `OK corrected`, the new converted potential and `pass` or `fail`, or else `OK duplicate`, then the station's status |
@@ -46,25 +49,27 @@ A request is one line of words, in upper or lower case, that ends with a newline
 
 - A reading "stands" until it's voided. Every status, `HISTORY` and `DEFICIENT` is as if only the standing readings had been filed, and a crew may file other values in place of a voided one.
 - A `VOID` that was already done, or a `CORRECT` that was already done with the same new values, gets `OK duplicate`. The first engineer, reason and time stay.
+- After a `RENAME` no station has the old name, and it's free for another. A request means the station that has the name when it arrives, so let crews finish sending before you use an old name again.
 - A status is `unsurveyed`, `compliant`, `deficient 0/2`, or `deficient 1/2 TYPE` when one more pass with that type of electrode will do.
 - An electrode is `CSE` (copper sulfate), `SCE` (saturated calomel, offset -70 mV), `SSC` (silver chloride in seawater, -50 mV) or `ZINC` (-1100 mV).
 - A reason is the rest of the line, in the case that it was typed, with one space between its words. It has 1 to 200 printable ASCII characters.
 - The name of a station, a crew or an engineer has 1 to 64 letters, digits and `-_.+/`. Meters are whole, from 0 to 100,000,000, and millivolts are whole, from -100,000 to 100,000.
 - A connection is closed after a minute of silence, or when the server stops, with no further line. A server with no room for a new connection sends `ERR try_again` and closes it.
 
-`OK` means that the change is on disk. After `ERR try_again` or no reply it may or may not be, so send the request again. Any other error changes nothing. Unless there's no room to run it, a `VOID` or a `CORRECT` gets the first of these that applies:
+`OK` means that the change is on disk. After `ERR try_again` or no reply it may or may not be, so send the request again. If a `RENAME` had been done, that gets `ERR unknown_station`, or `ERR name_taken` once the old name is another station's, and `HISTORY` shows the station under its new name. Any other error changes nothing. Unless there's no room to run it, a `RENAME`, a `VOID` or a `CORRECT` gets the first of these that applies:
 
 | `ERR …` | Why |
 |-|-|
-| `bad_request` | The line isn't one of the seven requests, or is over 1,024 bytes. The connection is then closed |
+| `bad_request` | The line isn't one of the eight requests, or is over 1,024 bytes. The connection is then closed |
 | `bad_station`, `bad_position`, `bad_date`, `bad_crew`, `bad_electrode`, `bad_potential`, `bad_engineer`, `bad_reason` | That value isn't valid, and it's the first from the left that isn't. A line that lacks only its reason gets `bad_reason` |
-| `unknown_station` | The station hasn't been registered |
+| `unknown_station` | No station has that name |
+| `name_taken` | Another station has a rename's new name. Rename that one first |
 | `unknown_reading` | The reading to be voided or corrected was never stored |
 | `voided` | The reading has been voided, and this isn't a retry of that. Or a correction's new values are those of a voided reading, for that station, date and crew |
 | `no_change` | A correction's new values equal the old |
 | `future_date` | That date hasn't begun yet, anywhere |
 | `conflict electrode millivolts` | The crew has already filed these other values for that station and date, and they stay |
-| `too_many_stations`, `too_many_readings` | The limits are 100,000 stations, and 20,000 readings at each, counting the voided ones. `VOID` works at a full station |
+| `too_many_stations`, `too_many_readings` | The limits are 100,000 stations, and 20,000 readings at each, counting the voided ones. `VOID` and `RENAME` work at a full station, and `RENAME` on a full desk |
 | `no_room` | The server's disk or memory is full |
 
 ## Putting back a reading that was voided by mistake
@@ -90,6 +95,7 @@ It then joins that date's survey, and the audit keeps its line. If the mistake w
 - Every reading that the desk has stored either stands or is in the audit, never both. No command removes, changes or reorders an audit's lines, so a voided reading never counts again.
 - A `VOID` or a `CORRECT` gets the first refusal that applies. If none does, it's carried out, or is a retry that changes nothing.
 - Only `STATION` adds or moves a station, and only the one that it names. It's refused only for a new station when the desk is full.
+- A rename is one command. It leaves the station whole under its new name, with the same `HISTORY` and `AUDIT`, and no station under the old one. No other station changes. It's refused exactly when no station has the old name or another has the new one.
 - A command that the desk refuses changes nothing, and the reason that it gives is true.
 - The desk's own snapshot always loads whole. Making and restoring its rows can't panic, so they pass the checks below, and every station comes back with its position, readings, audit and status. A row and a logged command each read back from their bytes as they were written.
 
@@ -111,11 +117,12 @@ The proofs go from a line that the listener has read to the reply that it's give
 - A history that's loaded from a snapshot is checked to be in order, with no empty survey and no reading twice. A long one takes several rows, and its first is checked to come first. An audit's rows are checked to come after the history, and to have no reading that stands.
 
 ## What's only tested
-- That main joins the listener, the engine and the desk as the proofs expect. Generated filings, voidings, corrections, moves and restarts go through the real main, and its replies are compared with a plain model of the rules.
+- That main joins the listener, the engine and the desk as the proofs expect. Generated filings, voidings, corrections, moves, renames and restarts go through the real main, and its replies are compared with a plain model of the rules.
 - That confirmed readings get to the disk and back. Simulations of crews that file at once add crashes, power failures and disk faults, and check at every step that the history an engineer has seen follows the rules. Others check that a correction is whole or not made, and stays made, and that just one of two at once is.
+- That a crash leaves a station with one of its two names, and the new one if the rename was confirmed, and that just one of two rival renames is made.
 - That a value outside the limits above gets a `bad_…` error, and that a full or failing disk gives `no_room` or `try_again`.
 - Connections: the limit on a line, and closing after a bad request, a minute of silence or a shutdown.
-- The built server at its limits, of 100,000 stations, a history of 20,000 readings and an audit of 20,000 lines, and its restart at that size after a kill and after a clean stop.
-- That a snapshot's rows are small, that an audit fits in the memory that's reserved for it, and that the built server stops, starts and answers engineers with its memory full.
+- The built server at its limits, of 100,000 stations, a history of 20,000 readings and an audit of 20,000 lines, its renames at that size, and its restart after a kill and after a clean stop.
+- That a snapshot's rows are small, that an audit fits in the memory that's reserved for it, that a rename copies no records, and that the built server stops, starts and answers engineers with its memory full.
 
-All records are held in memory. A million readings took about 200 MB, and the server paused for about a third of a second at each snapshot of them. A voided reading takes up to about 600 bytes. `STET_MEMORY=2G` sets a limit, which is otherwise the container's or the machine's. At about three quarters of it, `STATION`, `FILE`, `VOID` and `CORRECT` get `ERR no_room`. Reports go on, but a long one may not fit: a full server with 64 MB lists about 1,000 stations at a time, or an audit of about 250 lines. Such a request waits for 30 s and gets `ERR try_again`, so ask for a shorter segment, or raise the limit.
+All records are held in memory. A million readings took about 200 MB, and the server paused for about a third of a second at each snapshot of them. A voided reading takes up to about 600 bytes. `STET_MEMORY=2G` sets a limit, which is otherwise the container's or the machine's. At about three quarters of it, `STATION`, `RENAME`, `FILE`, `VOID` and `CORRECT` get `ERR no_room`. Reports go on, but a long one may not fit: a full server with 64 MB lists about 1,000 stations at a time, or an audit of about 250 lines. Such a request waits for 30 s and gets `ERR try_again`, so ask for a shorter segment, or raise the limit.

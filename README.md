@@ -83,6 +83,8 @@ A voiding is final, so that crew's name can't file the same values again for tha
 It then joins that date's survey, and the audit keeps its line. If the mistake was a `CORRECT`, void the values that it stored as well. If the marked name has been used for that date, go on to `NORTH+3`, and shorten a name that has no room for the mark. It's a filing like any other, so a full station refuses it.
 
 ## What's proved
+Here the *desk* is the records in memory and the code that keeps them. A *command* is a `STATION`, `RENAME`, `FILE`, `VOID` or `CORRECT`, and the other three requests ask for *reports*.
+
 **The rules**
 - A reading is converted by its electrode's offset, and passes exactly when it's at or below that electrode's limit: CSE -850, SCE -780, SSC -800 or ZINC +250 mV.
 - A station is deficient from a failed survey until two consecutive surveys pass with one type of electrode, and at no other time. So it's deficient if either of its last two surveys failed.
@@ -90,27 +92,29 @@ It then joins that date's survey, and the audit keeps its line. If the mistake w
 - A station's surveys are in order of date, and its status is always the one that its standing readings give. The same standing readings make the same history, in whatever order they arrived.
 
 **The records**
-- At most one reading stands for a station, a crew and a date. If none does, a filed one is stored, unless it has been voided, its date hasn't begun or the station is full. Filing again changes nothing.
+- At most one reading stands for a station, a crew and a date. If none does, a filed one is stored, unless it has been voided, its date hasn't begun or the station is full. Filing it again at that station changes nothing.
 - A reading only stops standing when a `VOID` or a `CORRECT` names it, and that request is then the audit's last line. The desk gains only the reading that it confirms, and one command makes both halves of a correction or neither.
-- Every reading that the desk has stored either stands or is in the audit, never both. No command removes, changes or reorders an audit's lines, so a voided reading never counts again.
+- Every reading that the desk has stored either stands or is in the audit, never both. No command removes, changes or reorders an audit's lines, so a voided reading never counts again at its station.
 - A `VOID` or a `CORRECT` gets the first refusal that applies. If none does, it's carried out, or is a retry that changes nothing.
 - Only `STATION` adds or moves a station, and only the one that it names. It's refused only for a new station when the desk is full.
 - A rename is one command. It leaves the station whole under its new name, with the same `HISTORY` and `AUDIT`, and no station under the old one. No other station changes. It's refused exactly when no station has the old name or another has the new one.
 - A command that the desk refuses changes nothing, and the reason that it gives is true.
-- The desk's own snapshot always loads whole. Making and restoring its rows can't panic, so they pass the checks below, and every station comes back with its position, readings, audit and status. A row and a logged command each read back from their bytes as they were written.
+- Given enough memory, the desk's own snapshot always loads whole. It passes the checks below, and every station comes back with its position, readings, audit and status. Each row of a snapshot, and each logged command, reads back as it was written.
+
+These rules follow a station through its renames. They don't stop a late retry from reaching another station that has since taken the old name.
 
 **Requests and replies**
 - A valid line is read as the request that it spells, and no other line is read as a request. No line makes the parser panic. The desk is asked just that, today's date is the server clock's at UTC+14, and a voiding's time is that clock's as its line is read.
 - A `bad_…` error about a value is given only if that value is outside the limits above. For `VOID` and `CORRECT` it's the first such value.
-- Any reply but an `ERR` is the desk's own answer to that request. A valid command goes to the engine once, and its answer or refusal is passed on. Of the engine's own errors, a command gets `no_room` only for the one that means that nothing changed.
-- A connection's lines are run in order, and each one's whole reply goes to the listener before the next is run. None is run after a `bad_request`.
+- Any reply but an `ERR` is the desk's own answer to that request. A valid command is handed over to be run just once, and the desk's answer or refusal is passed on. If it can't be run or saved, it gets `no_room` only when nothing changed, and otherwise `try_again`.
+- A connection's lines are run in order, and each one's whole reply is handed over to be sent before the next is run. None is run after a `bad_request`.
 - `DEFICIENT` lists every deficient station between the two ends, once, and no other. They're in order along the route, each with its true position, latest survey date and status.
 - `HISTORY` shows each of the named station's standing readings once, by date and then crew, with the status that its survey left. `AUDIT` shows all of its audit, in order.
 - The desk's answers, reports and refusals have exactly the text that's described above.
-- The desk makes a report exactly when it has no more lines than were allowed for, and otherwise gives its true length.
-- No command or query makes the desk panic, short of a count of readings that overflows 64 bits.
+- The desk makes a report only if memory has been reserved for that many lines. That a request then gets its report, and not an `ERR`, is only tested.
+- No command or report makes the desk panic, short of a count of readings that overflows 64 bits.
 
-The proofs go from a line that the listener has read to the reply that it's given to send, and assume that memory doesn't run out. They leave out main, the one line in `run_command` that passes on the engine's failure, and what a client is told as the listener ends its connection. They also rely on server/state_machine to log each command before it's answered, to run it on the desk, and to write and load snapshots.
+The proofs go from a line that has been read to the reply that's handed over to be sent. They assume that memory doesn't run out, so they don't show that a restart fits in it. They rely on two of Stet's libraries: the *listener* reads and sends, and the *engine* (server/state_machine) logs each command before it's answered, runs it on the desk, and writes and loads snapshots. They leave out main, the one line in `run_command` that passes on the engine's failure, and what a client is told as the listener ends its connection.
 
 ## What's checked at run time
 - Each name, reason, position and potential is checked against its limits as it's read, from a request or from disk.
@@ -123,6 +127,6 @@ The proofs go from a line that the listener has read to the reply that it's give
 - That a value outside the limits above gets a `bad_…` error, and that a full or failing disk gives `no_room` or `try_again`.
 - Connections: the limit on a line, and closing after a bad request, a minute of silence or a shutdown.
 - The built server at its limits, of 100,000 stations, a history of 20,000 readings and an audit of 20,000 lines, its renames at that size, and its restart after a kill and after a clean stop.
-- That a snapshot's rows are small, that an audit fits in the memory that's reserved for it, that a rename copies no records, and that the built server stops, starts and answers engineers with its memory full.
+- That a snapshot's rows are small, that an audit fits in the memory that's reserved for it, that a rename copies no records, and that the built server stops cleanly, starts again and answers engineers with its memory full. A restart after a crash isn't tested with a full memory, and REVIEWS.md has a case where it fails.
 
 All records are held in memory. A million readings took about 200 MB, and the server paused for about a third of a second at each snapshot of them. A voided reading takes up to about 600 bytes. `STET_MEMORY=2G` sets a limit, which is otherwise the container's or the machine's. At about three quarters of it, `STATION`, `RENAME`, `FILE`, `VOID` and `CORRECT` get `ERR no_room`. Reports go on, but a long one may not fit: a full server with 64 MB lists about 1,000 stations at a time, or an audit of about 250 lines. Such a request waits for 30 s and gets `ERR try_again`, so ask for a shorter segment, or raise the limit.

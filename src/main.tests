@@ -680,6 +680,79 @@ test "a line's tags can be shifted along, and a station that takes an old name s
   })
 }
 
+const p1_listing: Str = "OK 1 | P1 2100 2026-03-02 deficient 0/2"
+
+fn retry_after_shifting_tags() {
+  converse("a", [
+    ("STATION P1 2100", "OK added"),
+    ("STATION P2 2200", "OK added"),
+    ("FILE P1 2026-03-02 N CSE -700", "OK stored -700 fail deficient 0/2"),
+    ("FILE P2 2026-04-06 N CSE -900", "OK stored -900 pass compliant"),
+    ("FILE P2 2026-05-04 N CSE -900", "OK stored -900 pass compliant"),
+    ("RENAME P2 P3", "OK renamed"),
+    ("rename p1 p2", "ERR name_taken"),
+    ("FILE P2 2026-04-06 N CSE -900", "ERR unknown_station"),
+    ("FILE P2 2026-05-04 N CSE -900", "ERR unknown_station"),
+    ("DEFICIENT 2000 3000", p1_listing),
+  ])
+}
+
+test "a crew's retry under an old name can't clear another station" {
+  with_server(retry_after_shifting_tags)
+}
+
+fn resend_a_batch_after_a_rename() {
+  converse("a", [
+    ("STATION Q 2500", "OK added"),
+    ("FILE Q 2026-04-06 N CSE -90", "OK stored -90 fail deficient 0/2"),
+    ("CORRECT Q 2026-04-06 N CSE -90 CSE -900 KIM Lost a zero", "OK corrected -900 pass compliant"),
+    ("RENAME Q Q1", "OK renamed"),
+    ("STATION Q 2500", "ERR name_taken"),
+    ("STATION Q x", "ERR bad_position"),
+    ("FILE Q 2026-04-06 N CSE -90", "ERR unknown_station"),
+    ("DEFICIENT 2000 3000", p1_listing),
+  ])
+}
+
+test "a batch that's sent again after a rename doesn't make a second station" {
+  with_server(() => {
+    retry_after_shifting_tags()
+    resend_a_batch_after_a_rename()
+  })
+}
+
+fn take_back_an_old_name() {
+  converse("a", [
+    ("RENAME Q1 Q2", "OK renamed"),
+    ("RENAME P3 Q", "ERR name_taken"),
+    ("RENAME Z Q", "ERR unknown_station"),
+    ("RENAME Q Q", "ERR unknown_station"),
+    ("RENAME Q2 Q", "OK renamed"),
+    ("FILE Q 2026-04-06 N CSE -90", "ERR voided"),
+    ("STATION Q 2500", "OK unchanged"),
+    ("STATION Q1 2500", "ERR name_taken"),
+  ])
+}
+
+test "every old name follows its station, which may take one back, even after a kill or a stop" {
+  with_server(() => {
+    retry_after_shifting_tags()
+    resend_a_batch_after_a_rename()
+    take_back_an_old_name()
+
+    for ending in ["kill", "stop"] {
+      if ending == "kill" { kill() } else { send_sigterm() }
+      start([])
+      converse(ending, [
+        ("STATION P2 2200", "ERR name_taken"),
+        ("RENAME P1 Q2", "ERR name_taken"),
+        ("RENAME P3 P2", "OK renamed"),
+        ("RENAME P2 P3", "OK renamed"),
+      ])
+    }
+  })
+}
+
 test "a rename may give any name, but not as a first line that's also a web browser's" {
   with_station(() => {
     name = each("HTTP/1.1", "HTTP/2.0", "/", "X".repeat(64))

@@ -867,6 +867,7 @@ test "a long report is whole, even if it grows while it's being asked for" {
 
 type Action = request(Step) | shutdown | power_failure
 type Actions = List<Action> where it.size <= 12
+type Steps = List<Step> where it.size <= 12
 
 fn check(connection: Str, exchange: Exchange) {
   expect model.without_times(ask(connection, exchange.request)) == exchange.reply.trim_end()
@@ -886,6 +887,27 @@ test "the server agrees with the model, wherever its restarts fall" (actions: Ac
       if action is :shutdown { send_sigterm() } else { power_loss() }
       start([])
       for question in steps.overview(route) { check("client-{i}", question) }
+    }
+  })
+}
+
+// This doesn't go by the model's replies, which could share a wrong rule.
+test "whatever is renamed, a batch that's sent again stores none of its readings twice" (
+  batch: Steps,
+  stops_cleanly: Bool,
+) {
+  with_server(() => {
+    var route = model.new_route(), confirmed = Set<Text>()
+    requests = (steps.first_steps + batch).map(step => steps.take_step(edit route, step).request)
+    for connection in ["first", "again"] {
+      for request in requests {
+        reply = ask(connection, request)
+        if reply.starts_with("OK stored") { expect not confirmed.has(request) }
+        if reply.starts_with("OK") { confirmed.add(request) }
+      }
+
+      if stops_cleanly { send_sigterm() } else { power_loss() }
+      start([])
     }
   })
 }

@@ -1,10 +1,9 @@
 # Notes
 
 ## Open questions
-The ticket on renaming leaves these open. Each has the answer that the program gives today.
+The ticket on renaming leaves this open. It has the answer that the program gives today.
 
 1. **What if another station has the new name?** The rename gets `ERR name_taken`, and changes nothing. To go ahead would lose that station's readings and audit, against rule 6. That's so even if it has no readings, since no request removes a station. So a station that was once registered again under its right name can't be joined with its first records. Should there be a way to merge two stations, or to remove an empty one?
-2. **May an old name be used again?** Yes, at once, by `STATION` or `RENAME`, so that a line's tags can be shifted along. But a request means the station that has the name when it arrives. A late retry of `STATION` registers the old name as a new, empty station. Once a name has been used again, a late `FILE` under it is a reading of that other station, even if the first has the same values or has voided them. Likewise a late `RENAME` renames that other station, if its new name is free again. Should an old name be held back for a time?
 
 ## What must always hold
 A reading "stands" until it's voided. Surveys are made of the standing readings alone, so a date with none is no survey. A reading belongs to its station, whatever that's later named.
@@ -22,6 +21,7 @@ A reading "stands" until it's voided. Surveys are made of the standing readings 
 11. A server whose records have filled its memory keeps running, stops and starts cleanly, and gives any report that fits in what's left.
 12. A station's `HISTORY` and `AUDIT` are the same just after a rename as just before, and no other station changes.
 13. A rename is one step. Even after a crash the station has one of its two names, and it's the new one if the rename was confirmed.
+14. A name never passes from one station to another. So rules 4 and 7 hold whatever has been renamed.
 
 ## Other rules
 - The common reference is copper/copper sulfate, and a reading meets the criterion at -850 mV or anything more negative. The offsets are CSE 0, SCE -70, SSC -50 and ZINC -1100 mV.
@@ -34,7 +34,7 @@ A reading "stands" until it's voided. Surveys are made of the standing readings 
 - `VOID` and `CORRECT` never get `future_date`. A stored reading can be put right even if the clock has gone back, and any other is an `unknown_reading`.
 - Tabs and other ASCII white space part a reason's words as spaces do, and the 200 characters are counted once each gap is one space.
 - An audit keeps the order of the voidings even if the clock goes back. Its times leave out the fraction of a second.
-- The desk keeps no record of a station's earlier names.
+- No request shows a station's old names. One that was given up before the server began to keep them is free.
 - A connection whose first line is an HTTP request line is closed with no reply, since a web page could have sent it. `RENAME A HTTP/1.1` is such a line, so send that one in lower case, or after another request.
 - A segment's two ends may come in either order. Stations that share a position are listed by name.
 - No valid reading is too negative to pass, and a compliant status doesn't expire.

@@ -39,7 +39,7 @@ A request is one line of words, in upper or lower case, that ends with a newline
 | Request | What it does | Reply |
 |-|-|-|
 | `STATION name meters` | Registers a station at a distance along the route, or corrects that distance | `OK added`, `OK moved` or `OK unchanged` |
-| `RENAME old-name new-name` | Gives a station a name that no other has. It keeps its position, readings, audit and status, and gains no audit line | `OK renamed`, or `OK unchanged` if that's its name already |
+| `RENAME old-name new-name` | Gives a station a name that no other has had. It keeps its position, readings, audit and status, and gains no audit line | `OK renamed`, or `OK unchanged` if that's its name already |
 | `FILE station date crew electrode millivolts` | Files a reading | `OK stored` or `OK duplicate`, then the converted potential, `pass` or `fail`, and the station's status |
 | `VOID station date crew electrode millivolts engineer reason` | Voids the reading that has all five values | `OK voided` or `OK duplicate`, then the station's status |
 | `CORRECT station date crew electrode millivolts new-electrode new-millivolts engineer reason` | Voids that reading and stores the new values in its place, in one step | `OK corrected`, the new converted potential and `pass` or `fail`, or else `OK duplicate`, then the station's status |
@@ -49,21 +49,21 @@ A request is one line of words, in upper or lower case, that ends with a newline
 
 - A reading "stands" until it's voided. Every status, `HISTORY` and `DEFICIENT` is as if only the standing readings had been filed, and a crew may file other values in place of a voided one.
 - A `VOID` that was already done, or a `CORRECT` that was already done with the same new values, gets `OK duplicate`. The first engineer, reason and time stay.
-- After a `RENAME` no station has the old name, and it's free for another. A request means the station that has the name when it arrives, so let crews finish sending before you use an old name again.
+- A name that a station gives up stays that station's for good, and it may take it back by `RENAME`. So tags can't be swapped or shifted along, and a station needs a name that no other has had. `STATION` with an old name gets `ERR name_taken`, and any other request under it gets `ERR unknown_station`. Old names don't count as stations, and only memory limits their number.
 - A status is `unsurveyed`, `compliant`, `deficient 0/2`, or `deficient 1/2 TYPE` when one more pass with that type of electrode will do.
 - An electrode is `CSE` (copper sulfate), `SCE` (saturated calomel, offset -70 mV), `SSC` (silver chloride in seawater, -50 mV) or `ZINC` (-1100 mV).
 - A reason is the rest of the line, in the case that it was typed, with one space between its words. It has 1 to 200 printable ASCII characters.
 - The name of a station, a crew or an engineer has 1 to 64 letters, digits and `-_.+/`. Meters are whole, from 0 to 100,000,000, and millivolts are whole, from -100,000 to 100,000.
 - A connection is closed after a minute of silence, or when the server stops, with no further line. A server with no room for a new connection sends `ERR try_again` and closes it.
 
-`OK` means that the change is on disk. After `ERR try_again` or no reply it may or may not be, so send the request again. If a `RENAME` had been done, that gets `ERR unknown_station`, or `ERR name_taken` once the old name is another station's, and `HISTORY` shows the station under its new name. Any other error changes nothing. Unless there's no room to run it, a `RENAME`, a `VOID` or a `CORRECT` gets the first of these that applies:
+`OK` means that the change is on disk. After `ERR try_again` or no reply it may or may not be, so send the request again. If a `RENAME` had been done, that gets `ERR unknown_station`, and `HISTORY` shows the station under its new name. Any other error changes nothing. Unless there's no room to run it, a `STATION`, a `RENAME`, a `VOID` or a `CORRECT` gets the first of these that applies:
 
 | `ERR …` | Why |
 |-|-|
 | `bad_request` | The line isn't one of the eight requests, or is over 1,024 bytes. The connection is then closed |
 | `bad_station`, `bad_position`, `bad_date`, `bad_crew`, `bad_electrode`, `bad_potential`, `bad_engineer`, `bad_reason` | That value isn't valid, and it's the first from the left that isn't. A line that lacks only its reason gets `bad_reason` |
 | `unknown_station` | No station has that name |
-| `name_taken` | Another station has a rename's new name. Rename that one first |
+| `name_taken` | Another station has a rename's new name, or has had it. Or `STATION` gives a name that was given up |
 | `unknown_reading` | The reading to be voided or corrected was never stored |
 | `voided` | The reading has been voided, and this isn't a retry of that. Or a correction's new values are those of a voided reading, for that station, date and crew |
 | `no_change` | A correction's new values equal the old |

@@ -295,6 +295,7 @@ test "whatever fails, a station has one of its two names, and the new one if tha
     if reply.starts_with("OK") or found.0 == gone {
       expect found == (gone, kept)
       expect ask("after", "RENAME TS-1 NEW") == unknown
+      expect ask("after", "STATION TS-1 500") == "ERR name_taken\n"
     } else {
       expect found == (kept, gone)
       expect ask("after", "RENAME TS-1 NEW") == "OK renamed\n"
@@ -302,10 +303,22 @@ test "whatever fails, a station has one of its two names, and the new one if tha
   })
 }
 
-test "whatever fails as a shutdown takes its snapshot, a renamed station has just its new name" {
+test "when a station is renamed as another asks for its name, the other never gets it" {
   with_corrected_station(() => {
-    // The log then has a rename that would take the new TS-1, if it were run a second time.
-    for request in ["RENAME TS-1 A", "RENAME A B", "STATION TS-1 7"] {
+    expect ask("setup", "STATION TS-2 7") == "OK added\n"
+    requests = ["RENAME TS-1 NEW", "RENAME TS-2 TS-1", "STATION TS-1 500"]
+    replies = simulate(only: [], () => tasks.map_index(3, i => ask("client-{i}", requests[i])))
+
+    expect replies[..2] == ["OK renamed\n", "ERR name_taken\n"]
+    expect replies[2] is "OK unchanged\n" | "ERR name_taken\n"
+    expect records("last") == (unknown, unknown)
+  })
+}
+
+test "whatever fails as a shutdown takes its snapshot, a station keeps its new name and its old ones" {
+  with_corrected_station(() => {
+    // The log then has a rename that would take it from B, if just that were run a second time.
+    for request in ["RENAME TS-1 B", "RENAME B A", "RENAME A B"] {
       expect ask("kim", request).starts_with("OK")
     }
 
@@ -315,7 +328,9 @@ test "whatever fails as a shutdown takes its snapshot, a renamed station has jus
     })
 
     expect records("last", "B") == corrected_records(-900)
-    expect records("last", "A") == (unknown, unknown)
-    expect records("last") == (model.history(7, []), "OK 0\n")
+    for name in ["TS-1", "A"] {
+      expect records("last", name) == (unknown, unknown)
+      expect ask("last", "STATION {name} 7") == "ERR name_taken\n"
+    }
   })
 }

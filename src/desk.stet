@@ -36,7 +36,11 @@ fn Station.new(position: Position, take past: History) -> Station {
   Station { position, history: past, status }
 }
 
-pub type Desk { pub readonly stations: Map<Name, Station> = Map() }
+pub type Desk {
+  pub readonly stations: Map<Name, Station> = Map(),
+  // For each name that a renamed station has had, its present one included, the first that it had.
+  pub readonly first_names: Map<Name, Name> = Map(),
+}
   // No command removes a station, or loses or changes a line of its audit. A reading that stops
   // standing is in the audit. A station that loses its name is whole under one that was free.
   claim every method except [restore] { keeps_readings(old self, self) }
@@ -102,11 +106,11 @@ pub spec fn Desk.placement_for(self, name: Name, position: Position) -> Placemen
 
 // Registers a station, or corrects its position.
 pub fn Desk.place(edit self, name: Name, position: Position) -> Placement {
-  // It's refused only if the station is new and the desk is full, and then nothing changes.
-  claim fails == (not (old @stations).has(name) and (old @stations).size >= max_stations)
-  claim if fails {
-    fails Refusal.too_many_stations and identical(self, old self)
-  }
+  // Only a new station is refused, for an old name or a full desk, and then nothing changes.
+  claim fails
+    == (not (old @stations).has(name)
+      and ((old @first_names).has(name) or (old @stations).size >= max_stations))
+  claim if fails { identical(self, old self) }
 
   claim if succeeds {
     @position_of(name) == position and result == (old self).placement_for(name, position)
@@ -129,6 +133,7 @@ pub fn Desk.place(edit self, name: Name, position: Position) -> Placement {
     return :moved
   }
 
+  if @first_names.has(name) { fail Refusal.name_taken }
   if @stations.size >= max_stations { fail Refusal.too_many_stations }
   @stations[name] = Station(position, history.new())
   :added
@@ -136,7 +141,7 @@ pub fn Desk.place(edit self, name: Name, position: Position) -> Placement {
 
 pub type Renaming = renamed | unchanged
 
-// Gives a station a name that no other has.
+// Gives a station a name that no other has had.
 pub fn Desk.rename(edit self, old_name: Name, new_name: Name) -> Renaming {
   claim if succeeds and result is :renamed {
     @stations.get(new_name) == (old @stations).get(old_name) and not @stations.has(old_name)
@@ -154,6 +159,11 @@ pub fn Desk.rename(edit self, old_name: Name, new_name: Name) -> Renaming {
   if not @stations.has(old_name) { fail Refusal.unknown_station }
   if new_name == old_name { return :unchanged }
   if @stations.has(new_name) { fail Refusal.name_taken }
+
+  first_name = copy (@first_names.get(old_name) else old_name)
+  if @first_names.get(new_name) is some(owner) and owner != first_name { fail Refusal.name_taken }
+  @first_names[old_name] = first_name
+  @first_names[new_name] = first_name
 
   // The station is moved, since there may be no memory for a copy of its records.
   station = @stations.swap_remove(old_name) else panic("the station was just found")

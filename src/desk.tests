@@ -123,9 +123,12 @@ test "renaming a station again and again takes no memory for its records" {
   records_size = bytes.memory_size(saved) else panic("a desk can be measured")
   expect tasks.isolated(tasks.Limits { memory: records_size * 125 / 100 }, () => {
     var state = copy saved
-    for number in 0..10_000 { _ = state.rename(long_name(number), long_name(number + 1)) }
+    for number in 0..10_000 {
+      _ = state.rename(long_name(number % 3), long_name((number + 1) % 3))
+    }
+
     state.stations.keys()
-  }) == [long_name(10_000)]
+  }) == [long_name(10_000 % 3)]
 }
 
 // The engine reads a snapshot back row by row, even when memory is nearly full.
@@ -137,13 +140,17 @@ test "a snapshot's rows are small, however long the histories and audits that th
   add_station(edit saved, "A", sizes[0].0, sizes[0].1)
   add_station(edit saved, "B", sizes[1].0, sizes[1].1)
   if voided_step is some(step) { void_some(edit saved, "A", step) }
+  for number in 0..sizes[0].0 {
+    _ = saved.rename("B", long_name(number))
+    _ = saved.rename(long_name(number), "B")
+  }
 
   saved.each_row(row => {
     expect bytes.memory_size(row) is some(size) and size <= 32 << 10
     loaded.restore(bytes.try_decode<SavedStation>(bytes.encode(row)) else panic("unreadable"))
   })
 
-  expect loaded.stations == saved.stations
+  expect loaded == saved
 }
 
 // Otherwise a server whose memory was full would need more than it has to start again.

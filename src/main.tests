@@ -664,19 +664,21 @@ test "a rename that's refused changes nothing" {
   })
 }
 
-test "a line's tags can be shifted along, and a station that takes an old name starts empty" {
+test "a line's tags can't be shifted along or swapped" {
   with_server(() => {
     void_and_correct_at_four_stations()
     before = records("a")
     converse("a", [
       ("RENAME D E", "OK renamed"),
-      ("RENAME C D", "OK renamed"),
-      ("RENAME D E", "ERR name_taken"),  // A late retry doesn't rename the next station too.
-      ("STATION C 7", "OK added"),
+      ("RENAME C D", "ERR name_taken"),
+      ("RENAME C F", "OK renamed"),
+      ("RENAME E C", "ERR name_taken"),
+      ("RENAME D G", "ERR unknown_station"),
+      ("STATION C 7", "ERR name_taken"),
     ])
 
-    expect records("a", ["A", "B", "D", "E"]) == before
-    expect records("a", ["C"]) == ["OK 0 7 unsurveyed", "OK 0"]
+    expect records("a", ["A", "B", "F", "E"]) == before
+    for reply in records("a", ["C", "D"]) { expect reply == "ERR unknown_station" }
   })
 }
 

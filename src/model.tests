@@ -71,6 +71,7 @@ data Post {
   entries: List<Entry> = [],           // the readings that stand
   voided: Map<Entry, Entry?> = Map(),  // the others, each with its correction
   audit: Text = "",
+  old_names: List<Text> = [],
 }
 
 // Every station, by name. Each method returns the reply to its request.
@@ -78,8 +79,18 @@ pub type Route { posts: Map<Text, Post> = Map() }
 
 pub fn new_route() -> Route { Route {} }
 
+// Returns the present name of the station that gave this one up, if any did.
+fn Route.keeper_of(self, old_name: Str) -> Text? {
+  for name, post in @posts {
+    if post.old_names.has(old_name) { return name }
+  }
+
+  none
+}
+
 pub fn Route.place(edit self, name: Str, meters: Int) -> Text {
   edit post = @posts.get(name) else {
+    if @keeper_of(name) is not none { return "ERR name_taken\n" }
     @posts[name] = Post { meters }
     return "OK added\n"
   }
@@ -91,7 +102,9 @@ pub fn Route.rename(edit self, old_name: Str, new_name: Str) -> Text {
   if not @posts.has(old_name) { return "ERR unknown_station\n" }
   if old_name == new_name { return "OK unchanged\n" }
   if @posts.has(new_name) { return "ERR name_taken\n" }
+  if @keeper_of(new_name) is some(keeper) and keeper != old_name { return "ERR name_taken\n" }
 
+  @posts[old_name].old_names.push(old_name)
   var renamed = Map<Text, Post>()
   for name, post in @posts {
     renamed[if name == old_name { new_name } else { name }] = post

@@ -5,13 +5,14 @@ part of desk
 const max_row_readings = 100
 
 // A row of a snapshot. A station with a long history has several, and then one for each line of
-// its audit.
+// its audit. After the stations, there's one for each name that a renamed station has had.
 pub data SavedStation {
   name: Name,
   position: Position,
   history: History,
   is_continuation: Bool = false,  // It adds to the station in the rows before it.
   voiding: Voiding? = none,       // If a row has this, its history is empty.
+  first_name: Name? = none,       // If a row has this, it only says whose `name` is.
 }
 
 pub SavedStation is Bytes
@@ -57,6 +58,10 @@ fn Station.audit_row(self, name: Name, voiding: Voiding) -> SavedStation {
   SavedStation { name, position: @position, history: history.new(), is_continuation: true, voiding }
 }
 
+fn name_row(name: Name, first_name: Name) -> SavedStation {
+  SavedStation { name, position: 0, history: history.new(), first_name }
+}
+
 fn Station.restore_more(edit self, row: SavedStation) {
   if row.voiding is some(voiding) {
     if @history.has(voiding.date, voiding.reading) { panic("a voided reading still stands") }
@@ -78,10 +83,14 @@ pub Desk is state_machine.InRows {
       // These are made one at a time, since a full memory has no room for a copy of a long audit.
       for voiding in station.audit { save(station.audit_row(name, voiding)) }
     }
+
+    for name, first_name in @first_names { save(name_row(name, first_name)) }
   }
 
   fn restore(edit self, row: SavedStation) {
-    if row.is_continuation {
+    if row.first_name is some(first_name) {
+      @first_names[row.name] = first_name
+    } else if row.is_continuation {
       edit station = @stations.get(row.name) else panic("a station's first row is missing")
       station.restore_more(row)
     } else {

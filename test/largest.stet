@@ -42,6 +42,8 @@ fn rename_all(port: net.Port) {
 fn check_full(port: net.Port) {
   var client = Client(port)
   client.check("STATION EXTRA 0", "ERR too_many_stations")
+  client.check("STATION {first_name(0)} 0", "ERR name_taken")
+  client.check("RENAME {name(0)} {first_name(station_count - 1)}", "ERR name_taken")
   client.check("FILE {name(0)} {date(0)} EXTRA CSE -900", "ERR too_many_readings")
   client.check("HISTORY {first_name(0)}", "ERR unknown_station")
 

@@ -4,7 +4,7 @@ import exec
 import net
 import settings
 import tasks
-import ./harness { Client, date, give_long_audit, longest_reason, name, start_server, stop_cleanly }
+import ./harness { Client, date, give_long_audit, longest_reason, memory_limit, name, start_server, stop_cleanly }
 
 const station_count = 5000
 const reading_count = 20_000
@@ -12,7 +12,7 @@ const crew_count = 200
 const short_audit_size = 200
 
 fn start_small_server(port: net.Port) -> exec.Child {
-  start_server(port, [exec.EnvVar { name: "STET_MEMORY", value: "64M" }])
+  start_server(port, memory_limit("64M"))
 }
 
 // Station 0 gets the longest history that there can be. LAST gets the longest audit, and is loaded

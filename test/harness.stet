@@ -13,7 +13,8 @@ pub fn Client.new(port: net.Port) -> Client {
 }
 
 pub fn Client.next_line(edit self) -> Text {
-  if not @socket.next_line(edit @lines) { panic("the server closed the connection") }
+  has_line = tasks.limit_waits(45s, () => @socket.next_line(edit @lines))
+  if not has_line { panic("the server closed the connection") }
   @lines.line().utf8_lossy()
 }
 
@@ -33,6 +34,53 @@ pub fn Client.expect_line(edit self, expected: Str) {
 pub fn Client.check(edit self, request: Str, expected: Str) {
   @send(request)
   @expect_line(expected)
+}
+
+// Many connections, whose requests share the server's waits for its disk.
+pub type Crews { clients: List<Client> }
+
+pub fn Crews.new(port: net.Port) -> Crews {
+  Crews { clients: List.filled_by(50, _ => Client(port)) }
+}
+
+// Sends the commands, roughly in order, and returns how many got `OK`. The others have to get
+// `ERR no_room`.
+pub fn Crews.send(edit self, commands: [Text]) -> Int {
+  step = @clients.size
+  for first, edit client in @clients {
+    for at in first..commands.size by step { client.send(commands[at]) }
+  }
+
+  var confirmed = 0
+  for at, command in commands {
+    reply = @clients[at % step].next_line()
+    if reply.starts_with("OK") {
+      confirmed += 1
+    } else if reply != "ERR no_room" {
+      panic("\"{command}\" got \"{reply}\"")
+    }
+  }
+
+  confirmed
+}
+
+pub fn Crews.send_all(edit self, commands: [Text]) {
+  if @send(commands) < commands.size { panic("no room for \"{commands[0]}\" or those after it") }
+}
+
+pub fn registrations(first: Int, end: Int) -> List<Text> {
+  List.filled_by(end - first, i => "STATION TS-{first + i} {first + i}")
+}
+
+pub fn survey(station_count: Int, day: Int, potential: Int = -900) -> List<Text> {
+  List.filled_by(station_count, i => "FILE TS-{i} {date(day)} N CSE {potential}")
+}
+
+// Registers the stations, and surveys them all on each day in turn.
+pub fn file_surveys(port: net.Port, station_count: Int, day_count: Int, potential: Int = -900) {
+  var crews = Crews(port)
+  crews.send_all(registrations(0, station_count))
+  for day in 0..day_count { crews.send_all(survey(station_count, day, potential)) }
 }
 
 // Returns a name of the greatest length.
@@ -59,11 +107,22 @@ pub fn give_long_audit(port: net.Port, station: Str, count: Int) {
   })
 }
 
-pub fn start_server(port: net.Port, settings: List<exec.EnvVar> = []) -> exec.Child {
+// Each port has its own records, so that a script can run several servers.
+pub fn folder(port: net.Port) -> Path { "data-{port}" }
+
+pub fn memory_limit(size: Setting) -> List<exec.EnvVar> {
+  [exec.EnvVar { name: "STET_MEMORY", value: size }]
+}
+
+pub fn start_server(
+  port: net.Port,
+  settings: List<exec.EnvVar> = [],
+  limits: List<exec.ResourceLimit> = [],
+) -> exec.Child {
   program = Env.get("PROGRAM") else panic("PROGRAM isn't set")
-  command = exec.any_program(program, ["--listen", "127.0.0.1:{port}"])
-  :started(server) = exec.start(command, exec.Start { output: :pipe, error: :inherit, settings })
-    else panic("the server didn't start")
+  command = exec.any_program(program, ["--listen", "127.0.0.1:{port}", "--data", "{folder(port)}"])
+  start = exec.Start { output: :pipe, error: :inherit, settings, limits }
+  :started(server) = exec.start(command, start) else panic("the server didn't start")
   if Exec.stream(server, :output)?.next() is none { panic("the server didn't start") }
   server
 }

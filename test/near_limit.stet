@@ -1,0 +1,51 @@
+// Checks that a server whose records nearly fill its memory goes on answering, and keeps its room.
+// The test runner sets PROGRAM and PORT.
+import exec
+import io
+import net
+import settings
+import ./harness { Client, Crews, date, file_surveys, folder, memory_limit, start_server, survey }
+
+fn check_answers(port: net.Port, day_count: Int) {
+  var client = Client(port)
+  client.check("HISTORY TS-5", "OK {day_count} 5 compliant")
+  for day in 0..day_count {
+    client.expect_line("{date(day)} N CSE -900 -900 pass compliant")
+  }
+
+  client.check("DEFICIENT 0 10", "OK 0")
+}
+
+fn crash_and_fail_a_write(port: net.Port) {
+  var server = start_server(port, memory_limit("64M"))
+  file_surveys(port, 3000, 120)
+  for _ in 0..2 {
+    _ = exec.stop(server, :kill, 10s)
+    server = start_server(port, memory_limit("64M"))
+    check_answers(port, 120)
+    var client = Client(port)
+    client.check("FILE TS-5 1970-01-01 N CSE -900", "OK duplicate -900 pass compliant")
+  }
+
+  // The engine undoes a failed write by loading its log again.
+  _ = exec.stop(server, :kill, 10s)
+  sizes = io.list_names(folder(port)).map(file => io.read("{folder(port)}/{file}").size)
+  size = sizes.max() else panic("there are no records")
+  no_growth = exec.ResourceLimit { resource: :file_size, soft: size, hard: size }
+  server = start_server(port, memory_limit("64M"), [no_growth])
+
+  // A reading that's filed again takes no memory, but it's logged.
+  var crews = Crews(port), day = 0
+  while crews.send(survey(3000, day)) == 3000 {
+    day += 1
+    if day == 120 { panic("no write failed") }
+  }
+
+  check_answers(port, 120)
+  _ = exec.stop(server, :kill, 10s)
+}
+
+fn main() {
+  port = settings.port("PORT") else panic("PORT isn't set")
+  crash_and_fail_a_write(port)
+}

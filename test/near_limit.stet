@@ -4,7 +4,10 @@ import exec
 import io
 import net
 import settings
-import ./harness { Client, Crews, date, file_surveys, folder, memory_limit, start_server, survey }
+import ./harness {
+  Client, Crews, date, file_surveys, folder, memory_limit, registrations, start_server,
+  stop_cleanly, survey,
+}
 
 fn check_answers(port: net.Port, day_count: Int) {
   var client = Client(port)
@@ -45,7 +48,18 @@ fn crash_and_fail_a_write(port: net.Port) {
   _ = exec.stop(server, :kill, 10s)
 }
 
+fn register_until_full(port: net.Port) {
+  server = start_server(port, memory_limit("64M"))
+  file_surveys(port, 5600, 62)
+  var crews = Crews(port), added = 0
+  for first in 5600..100_000 by 100 { added += crews.send(registrations(first, first + 100)) }
+  check_answers(port, 62)
+  if added < 70_000 { panic("only {added} more stations fit") }
+  stop_cleanly(server)
+}
+
 fn main() {
   port = settings.port("PORT") else panic("PORT isn't set")
   crash_and_fail_a_write(port)
+  register_until_full(port + 1)
 }

@@ -58,8 +58,21 @@ fn register_until_full(port: net.Port) {
   stop_cleanly(server)
 }
 
+fn file_after_a_clean_stop(port: net.Port) {
+  first = start_server(port, memory_limit("64M"))
+  file_surveys(port, 3000, 120)
+  stop_cleanly(first)
+
+  second = start_server(port, memory_limit("64M"))
+  var crews = Crews(port)
+  for day in 120..128 { crews.send_all(survey(3000, day)) }
+  check_answers(port, 128)
+  stop_cleanly(second)
+}
+
 fn main() {
   port = settings.port("PORT") else panic("PORT isn't set")
   crash_and_fail_a_write(port)
   register_until_full(port + 1)
+  file_after_a_clean_stop(port + 2)
 }

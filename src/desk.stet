@@ -9,6 +9,7 @@ import ./history { Filing, History }
 import ./names { Name }
 import ./readings { Reading }
 import ./refusal { Refusal }
+import ./room
 import ./surveys { Status, status_of }
 
 pub const max_stations = 100_000
@@ -315,6 +316,7 @@ fn Station.void(edit self, voiding: Voiding) -> Amendment {
 
   proof history.has_one_per_crew(@history, date, reading)
   @history.remove(date, reading)
+  room.extend_by_one(edit @audit)
   @audit.push(voiding)
   if replacement is some(corrected) { @history.insert(date, corrected) }
   @status = status_of(@history.surveys)

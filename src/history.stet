@@ -3,6 +3,7 @@ import bytes { Bytes }
 import time
 import ./readings { Reading }
 import ./refusal { Refusal }
+import ./room
 import ./surveys { Survey }
 
 pub const max_readings = 20_000  // That's one a day for over 50 years.
@@ -138,8 +139,10 @@ pub fn History.insert(edit self, date: time.Date, reading: Reading) {
     edit taken = @surveys[at].readings
     place = taken.partition_point(each => each.crew < reading.crew)
     if place < taken.size and taken[place].crew == reading.crew { panic("a reading came twice") }
+    room.extend_by_one(edit taken)
     taken.insert(place, reading)
   } else {
+    room.extend_by_one(edit @surveys)
     @surveys.insert(at, Survey { date, readings: [reading] })
   }
 }
@@ -270,10 +273,6 @@ pub fn History.join(edit self, part: History) {
       @insert(survey.date, reading)
     }
   }
-
-  // A restart mustn't need more memory than the running server had.
-  @surveys.shrink_to_fit()
-  for edit survey in @surveys { survey.readings.shrink_to_fit() }
 }
 
 pub fn History.has(self, date: time.Date, reading: Reading) -> Bool {

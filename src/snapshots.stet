@@ -65,6 +65,7 @@ fn name_row(name: Name, first_name: Name) -> SavedStation {
 fn Station.restore_more(edit self, row: SavedStation) {
   if row.voiding is some(voiding) {
     if @history.has(voiding.date, voiding.reading) { panic("a voided reading still stands") }
+    room.extend_by_one(edit @audit)
     @audit.push(voiding)
   } else {
     if not @audit.is_empty() { panic("a station's readings came after its audit") }

@@ -4,16 +4,16 @@ import exec
 import net
 import settings
 import tasks
-import ./harness { Client, date, give_long_audit, longest_reason, memory_limit, name, start_server, stop_cleanly }
+import ./harness {
+  Client, date, give_long_audit, longest_reason, memory_limit, name, start_server, stop_cleanly,
+}
 
 const station_count = 5000
 const reading_count = 20_000
 const crew_count = 200
 const short_audit_size = 200
 
-fn start_small_server(port: net.Port) -> exec.Child {
-  start_server(port, memory_limit("64M"))
-}
+fn start_small_server(port: net.Port) -> exec.Child { start_server(port, memory_limit("64M")) }
 
 // Station 0 gets the longest history that there can be. LAST gets the longest audit, and is loaded
 // when memory is at its fullest. The others then fail day after day, until there's no room.

@@ -1,0 +1,6 @@
+// How the desk's lists and maps grow. A start loads the records whether or not they fit, so the
+// memory that they take may depend on what they are, and not on how the desk came by them. Left to
+// itself, a collection doubles whatever room it has, and a loaded one has less than it had before.
+
+// Makes room for one more item, and no spare.
+pub fn extend_by_one<T>(edit items: List<T>) { items.reserve_exact(1) }

@@ -36,12 +36,12 @@ pub fn Voiding.new_reading(self) -> Reading? {
   Reading { crew: @reading.crew, electrode, potential }
 }
 
-pub fn has_voided(lines: [Voiding], date: time.Date, reading: Reading) -> Bool {
+pub fn has_voided(lines: [Box<Voiding>], date: time.Date, reading: Reading) -> Bool {
   lines.any(line => line.is_about(date, reading))
 }
 
 // A retry may come from another engineer, or give another reason.
-pub fn is_retry(lines: [Voiding], asked: Voiding) -> Bool {
+pub fn is_retry(lines: [Box<Voiding>], asked: Voiding) -> Bool {
   lines.any(
     line => line.is_about(asked.date, asked.reading) and line.correction == asked.correction
   )

@@ -20,7 +20,7 @@ pub type Position = Int where 0 <= it <= 100_000_000
 pub type Station {
   pub readonly position: Position,
   pub readonly history: History,
-  pub readonly audit: List<Voiding> = [],  // in the order that they were voided
+  pub readonly audit: List<Box<Voiding>> = [],  // in the order that they were voided
   pub readonly status: Status,
 }
   // A station's mark is always the one that its standing readings give.
@@ -83,7 +83,7 @@ pub proof fn nothing_voided_stands(state: Desk) {
   }
 }
 
-pub spec fn Desk.audit_of(self, name: Name) -> [Voiding] {
+pub spec fn Desk.audit_of(self, name: Name) -> [Box<Voiding>] {
   if @stations.get(name) is some(station) { station.audit } else { [] }
 }
 
@@ -317,7 +317,7 @@ fn Station.void(edit self, voiding: Voiding) -> Amendment {
   proof history.has_one_per_crew(@history, date, reading)
   @history.remove(date, reading)
   room.extend_by_one(edit @audit)
-  @audit.push(voiding)
+  @audit.push(Box.of(voiding))
   if replacement is some(corrected) { @history.insert(date, corrected) }
   @status = status_of(@history.surveys)
   if replacement is some(corrected) { :corrected(corrected) } else { :voided }

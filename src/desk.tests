@@ -1,3 +1,4 @@
+import codec
 import sim
 import tasks
 import ./audit { Correction, Reason }
@@ -19,7 +20,7 @@ fn add_station(edit state: Desk, name: Name, survey_count: SurveyCount, crew_cou
   for day in 0..survey_count {
     crews_that_day = if day == survey_count / 2 { crew_count } else { 1 }
     for number in 0..crews_that_day {
-      reading = Reading { crew: long_name(number), electrode: :cse, potential: -848 - day % 5 }
+      reading = Reading { crew: long_name(number), electrode: :cse, potential: i32(-848 - day % 5) }
       _ = state.file(name, time.Date.from_day_number(day), reading, today)
     }
   }
@@ -46,7 +47,7 @@ fn correcting(reading: Reading, potential: Millivolts) -> Voiding {
 fn void_some(edit state: Desk, name: Name, step: Int) {
   past = copy state.stations[name].history.surveys
   voidings =
-    past.flat_map(survey => survey.readings.map(each => longest_voiding(survey.date, each)))
+    past.flat_map(survey => survey.readings.map(each => longest_voiding(survey.date(), each)))
   for i, voiding in voidings.reversed() {
     if i % step == 0 { expect state.void(name, voiding).amendment == :voided }
   }
@@ -63,7 +64,7 @@ test "a reading is voided once, and can't be filed again" {
 
   expect state.void("A", voiding) == Ruling { amendment: :voided, status: :unsurveyed }
   expect state.void("A", Voiding { ..voiding, engineer: "LEE" }).amendment == :duplicate
-  expect state.stations["A"].audit == [voiding]
+  expect state.stations["A"].audit == [Box.of(voiding)]
 
   // That's so even if the clock has gone back.
   expect state.file("A", today, failure, each(today, time.Date.from_day_number(0))) fails :voided
@@ -151,6 +152,44 @@ test "a snapshot's rows are small, however long the histories and audits that th
   })
 
   expect loaded == saved
+}
+
+// The build from before old names were kept wrote these.
+const earlier_rows: List<Text> = [
+  "85df30cb765684aecb45dd414100e0818687a3022b083b9f3aa7fa0aa103124c31e095f01aa0860142424fc0a434"
+    + "01a203124c31e095f03a9f860143414e4ec0a43439830342424fc0a43402a103124c31e095f02442424fc0654807",
+  "85df30cb765684aecb45dd414101862b08553e254bc579dc85baa60282124c95f024c06548434b494d83124c31e0"
+    + "95f00542424fc0a4340044736c69708186876007",
+]
+
+test "a snapshot from before the records were boxed still loads" {
+  var expected = new(), loaded = new()
+  _ = expected.place("A", 7)
+  slip = Reading { crew: "BO", electrode: :zinc, potential: 5 }
+  for (day, reading) in [
+    (-719_528, Reading { ..slip, potential: 100_000 }),
+    (1, Reading { ..slip, crew: "ANN", potential: -100_000 }),
+    (1, Reading { ..slip, potential: -900 }),
+    (2, slip),
+  ] {
+    _ = expected.file("A", time.Date.from_day_number(day), reading, today)
+  }
+
+  _ = expected.void("A", Voiding {
+    date: time.Date.from_day_number(2),
+    reading: slip,
+    correction: Correction { electrode: :cse, potential: -5 },
+    engineer: "KIM",
+    reason: "slip",
+    voided_at: Moment.epoch(),
+  })
+
+  for row in earlier_rows {
+    saved = codec.from_hex(row) else panic("that's hex")
+    loaded.restore(bytes.try_decode<SavedStation>(saved) else panic("unreadable"))
+  }
+
+  expect loaded == expected
 }
 
 // Otherwise a server whose memory was full would need more than it has to start again.

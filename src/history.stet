@@ -8,25 +8,43 @@ import ./surveys { Survey }
 
 pub const max_readings = 20_000  // That's one a day for over 50 years.
 
-pub type History { pub readonly surveys: List<Survey> = [] }
+pub type History { pub readonly surveys: List<Box<Survey>> = [] }
   // The surveys are in order of date, whenever they were filed, and no date has two.
-  claim every i in 1..@surveys.size { @surveys[i - 1].date < @surveys[i].date }
+  claim every i in 1..@surveys.size { @surveys[i - 1].date() < @surveys[i].date() }
   // No crew has two readings in one survey.
   claim every survey in @surveys {
     every i in 1..survey.readings.size { survey.readings[i - 1].crew < survey.readings[i].crew }
   }
 
-pub History is Bytes
+pub History is Bytes {
+  version = 2
+
+  fn upgrade(take old: HistoryV1) -> History {
+    History { surveys: old.surveys.map(each => Box.of(Survey(each.date, each.readings))) }
+  }
+}
+
+// A history as it was saved before its records were boxed.
+type HistoryV1 { surveys: List<SurveyV1> = [] }
+  claim every i in 1..@surveys.size { @surveys[i - 1].date < @surveys[i].date }
+  claim every survey in @surveys {
+    every i in 1..survey.readings.size { survey.readings[i - 1].crew < survey.readings[i].crew }
+  }
+
+data SurveyV1 { date: time.Date, readings: List<Reading> } where readings.size > 0
+
+pub HistoryV1 is Bytes
+pub SurveyV1 is Bytes
 
 pub fn new() -> History { History {} }
 
 pub spec fn History.holds(self, date: time.Date, reading: Reading) -> Bool {
-  any survey in @surveys { survey.date == date and survey.readings.has(reading) }
+  any survey in @surveys { survey.date() == date and survey.readings.has(reading) }
 }
 
 pub spec fn History.has_filed(self, date: time.Date, crew: Str) -> Bool {
   any survey in @surveys {
-    survey.date == date and survey.readings.any(each => each.crew == crew)
+    survey.date() == date and survey.readings.any(each => each.crew == crew)
   }
 }
 
@@ -134,16 +152,16 @@ pub fn History.insert(edit self, date: time.Date, reading: Reading) {
     }
   }
 
-  at = @surveys.partition_point(each => each.date < date)
-  if at < @surveys.size and @surveys[at].date == date {
+  at = @surveys.partition_point(each => each.date() < date)
+  if at < @surveys.size and @surveys[at].date() == date {
     edit taken = @surveys[at].readings
     place = taken.partition_point(each => each.crew < reading.crew)
     if place < taken.size and taken[place].crew == reading.crew { panic("a reading came twice") }
     room.extend_by_one(edit taken)
-    taken.insert(place, reading)
+    taken.insert(place, Box.of(reading))
   } else {
     room.extend_by_one(edit @surveys)
-    @surveys.insert(at, Survey { date, readings: [reading] })
+    @surveys.insert(at, Box.of(Survey(date, [reading])))
   }
 }
 
@@ -158,9 +176,9 @@ pub fn History.remove(edit self, date: time.Date, reading: Reading) {
     }
   }
 
-  at = @surveys.find_where(each => each.date == date) else panic("no survey has that date")
+  at = @surveys.partition_point(each => each.date() < date)
   proof survey_has_its_day(self, at)
-  place = @surveys[at].readings.find(reading) else panic("the survey lacks that reading")
+  place = @surveys[at].readings.find(Box.of(reading)) else panic("the survey lacks that reading")
   if @surveys[at].readings.size == 1 {
     _ = @surveys.remove(at)
   } else {
@@ -168,8 +186,8 @@ pub fn History.remove(edit self, date: time.Date, reading: Reading) {
   }
 }
 
-spec fn is_among(surveys: [Survey], date: time.Date, reading: Reading) -> Bool {
-  any survey in surveys { survey.date == date and survey.readings.has(reading) }
+spec fn is_among(surveys: [Box<Survey>], date: time.Date, reading: Reading) -> Bool {
+  any survey in surveys { survey.date() == date and survey.readings.has(reading) }
 }
 
 pub spec fn any_holds(parts: [History], date: time.Date, reading: Reading) -> Bool {
@@ -220,7 +238,7 @@ pub fn History.split(self, max_size: Int) -> List<History> {
         every each: Reading {
           (any_holds(parts, date, each) or part.holds(date, each))
             == (is_among(@surveys[..at], date, each)
-              or (date == survey.date and survey.readings[..i].has(each)))
+              or (date == survey.date() and survey.readings[..i].has(each)))
         }
       }
 
@@ -230,9 +248,9 @@ pub fn History.split(self, max_size: Int) -> List<History> {
       }
 
       proof crew_is_new(self, at, i)
-      prove not part.has_filed(survey.date, reading.crew)
-      prove every each in parts { not each.has_filed(survey.date, reading.crew) }
-      part.insert(survey.date, reading)
+      prove not part.has_filed(survey.date(), reading.crew)
+      prove every each in parts { not each.has_filed(survey.date(), reading.crew) }
+      part.insert(survey.date(), reading)
       size += 1
     }
   }
@@ -264,13 +282,13 @@ pub fn History.join(edit self, part: History) {
           @holds(date, each)
             == ((old self).holds(date, each)
               or is_among(part.surveys[..at], date, each)
-              or (date == survey.date and survey.readings[..i].has(each)))
+              or (date == survey.date() and survey.readings[..i].has(each)))
         }
       }
 
       proof crew_is_new(part, at, i)
-      prove if are_apart(old self, part) { not @has_filed(survey.date, reading.crew) }
-      @insert(survey.date, reading)
+      prove if are_apart(old self, part) { not @has_filed(survey.date(), reading.crew) }
+      @insert(survey.date(), reading)
     }
   }
 }
@@ -289,9 +307,9 @@ fn History.find(self, date: time.Date, crew: Str) -> Reading? {
   }
 
   // These are binary searches, since a restart looks for every reading that's in an audit.
-  survey = try @surveys.get(@surveys.partition_point(each => each.date < date))
+  survey = try @surveys.get(@surveys.partition_point(each => each.date() < date))
   found = try survey.readings.get(survey.readings.partition_point(each => each.crew < crew))
-  if survey.date == date and found.crew == crew { found } else { none }
+  if survey.date() == date and found.crew == crew { found } else { none }
 }
 
 spec fn hold_the_same(a: History, b: History) -> Bool {
@@ -316,7 +334,7 @@ pub proof fn arrival_order_is_ignored(a: History, b: History) {
     survey_is_in_both(b, a, at)  // This mirrors the step above.
   }
 
-  same_members_sorted(a.surveys, b.surveys, (x, y) => x.date < y.date)
+  same_members_sorted(a.surveys, b.surveys, (x, y) => x.date() < y.date())
 }
 
 proof fn survey_is_in_both(a: History, b: History, at: Int) {
@@ -325,8 +343,8 @@ proof fn survey_is_in_both(a: History, b: History, at: Int) {
 
   // No survey is empty, so the other history has one with this date.
   ours = a.surveys[at]
-  prove a.holds(ours.date, ours.readings[0]) and b.holds(ours.date, ours.readings[0])
-  found = b.surveys.find_where(survey => survey.date == ours.date) else return
+  prove a.holds(ours.date(), ours.readings[0]) and b.holds(ours.date(), ours.readings[0])
+  found = b.surveys.find_where(survey => survey.date() == ours.date()) else return
 
   survey_has_its_day(a, at)
   survey_has_its_day(b, found)
@@ -337,7 +355,7 @@ proof fn survey_is_in_both(a: History, b: History, at: Int) {
 proof fn survey_has_its_day(past: History, at: Int) {
   require 0 <= at < past.surveys.size
   claim every reading: Reading {
-    past.holds(past.surveys[at].date, reading) == past.surveys[at].readings.has(reading)
+    past.holds(past.surveys[at].date(), reading) == past.surveys[at].readings.has(reading)
   }
 }
 
@@ -354,7 +372,7 @@ proof fn crew_is_new(past: History, at: Int, i: Int) {
   require 0 <= at < past.surveys.size, 0 <= i < past.surveys[at].readings.size
 
   spec survey = past.surveys[at]
-  claim past.holds(survey.date, survey.readings[i])
-  claim every each: Reading { not is_among(past.surveys[..at], survey.date, each) }
+  claim past.holds(survey.date(), survey.readings[i])
+  claim every each: Reading { not is_among(past.surveys[..at], survey.date(), each) }
   claim every each in survey.readings[..i] { each.crew != survey.readings[i].crew }
 }

@@ -11,7 +11,7 @@ test "a reading that's filed again is stored once, and other values are refused"
 
   changed = each(Reading { ..by_ann, potential: -901 }, Reading { ..by_ann, electrode: :sce })
   expect history.file(day(1), changed, today) fails :conflict(stored) and stored == by_ann
-  expect history.surveys == [Survey { date: day(1), readings: [by_ann] }]
+  expect history.surveys == [Box.of(Survey(day(1), [by_ann]))]
 }
 
 test "readings are sorted by date and crew, whatever order they arrive in" {
@@ -21,9 +21,9 @@ test "readings are sorted by date and crew, whatever order they arrive in" {
   }
 
   expect history.surveys == [
-    Survey { date: day(1), readings: [by_bo] },
-    Survey { date: day(2), readings: [by_ann] },
-    Survey { date: day(3), readings: [by_ann, by_bo] },
+    Box.of(Survey(day(1), [by_bo])),
+    Box.of(Survey(day(2), [by_ann])),
+    Box.of(Survey(day(3), [by_ann, by_bo])),
   ]
 }
 
@@ -36,7 +36,7 @@ test "a future date is refused, but a stored reading is confirmed even if the cl
 
 test "a full history refuses a new reading, and still confirms an old one" {
   var history = History {
-    surveys: List.filled_by(max_readings - 1, i => Survey { date: day(i), readings: [by_ann] }),
+    surveys: List.filled_by(max_readings - 1, i => Box.of(Survey(day(i), [by_ann]))),
   }
 
   expect history.file(today, by_ann, today) == :stored
@@ -51,9 +51,9 @@ test "a date whose readings are all removed is no survey" {
   }
 
   history.remove(day(1), by_ann)
-  expect history.surveys[0] == Survey { date: day(1), readings: [by_bo] }
+  expect history.surveys[0] == Box.of(Survey(day(1), [by_bo]))
   history.remove(day(1), by_bo)
-  expect history.surveys == [Survey { date: day(2), readings: [by_ann] }]
+  expect history.surveys == [Box.of(Survey(day(2), [by_ann]))]
 }
 
 test "voided readings count toward the limit" {

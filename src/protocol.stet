@@ -207,9 +207,9 @@ fn format_history(station: StationHistory) -> Text {
     for i, reading in survey.readings {
       invariant reply
         == earlier
-          + survey.readings[..i].flat_map(each => wording.reading_line(survey.date, each, status))
+          + survey.readings[..i].flat_map(each => wording.reading_line(survey.date(), each, status))
 
-      reply.add("{survey.date} {reading.crew} {format_measurement(reading)} ")
+      reply.add("{survey.date()} {reading.crew} {format_measurement(reading)} ")
       reply.add("{format_verdict(reading)} {format_status(status)}\n")
     }
   }
@@ -217,7 +217,7 @@ fn format_history(station: StationHistory) -> Text {
   reply
 }
 
-fn format_audit(lines: [Voiding]) -> Text {
+fn format_audit(lines: [Box<Voiding>]) -> Text {
   claim result == wording.audit(lines)
 
   var reply = "OK {lines.size}\n"

@@ -11,7 +11,7 @@ pub type Query =
   | audit(name: Name)
   | deficient(one_end: Position, other_end: Position)
 
-pub type Report = history(StationHistory?) | audit(List<Voiding>?) | deficient(List<Finding>)
+pub type Report = history(StationHistory?) | audit(List<Box<Voiding>>?) | deficient(List<Finding>)
 
 // This isn't a whole Station, since HISTORY reserves no memory for a copy of the audit.
 pub data StationHistory { position: Position, history: History }
@@ -119,7 +119,7 @@ spec fn belongs(finding: Finding, state: Desk, one_end: Position, other_end: Pos
     and needs_attention(station, one_end, other_end)
     and finding.position == station.position
     and finding.status == station.status
-    and station.history.surveys.last()?.date == finding.last_survey
+    and station.history.surveys.last()?.date() == finding.last_survey
 }
 
 spec fn has_no_repeats(findings: [Finding]) -> Bool {
@@ -158,7 +158,7 @@ fn deficient_between(state: Desk, one_end: Position, other_end: Position) -> Lis
       findings.push(Finding {
         name,
         position: station.position,
-        last_survey: latest.date,
+        last_survey: latest.date(),
         status: station.status,
       })
     }

@@ -13,8 +13,8 @@ pub table Electrode | offset: Int {
   zinc              | -1100
 }
 
-// This is far more than any real pipe-to-soil potential.
-pub type Millivolts = Int where -100_000 <= it <= 100_000
+// This is far more than any real pipe-to-soil potential. An Int would make a Reading larger.
+pub type Millivolts = i32 where -100_000 <= it <= 100_000
 
 pub data Reading { crew: Name, electrode: Electrode, potential: Millivolts }
 pub Reading is Bytes

@@ -15,7 +15,7 @@ pub data SavedStation {
   first_name: Name? = none,       // If a row has this, it only says whose `name` is.
 }
 
-pub SavedStation is Bytes
+pub SavedStation is Bytes { is_saved = true }
 
 spec fn rows_hold(rows: [SavedStation], name: Name, date: time.Date, reading: Reading) -> Bool {
   any row in rows { row.name == name and row.history.holds(date, reading) }
@@ -41,11 +41,12 @@ fn Station.rows(self, name: Name) -> List<SavedStation> {
 
   var rows = List<SavedStation>()
   parts = @history.split(max_row_readings)
-  for at, part in parts {
+  spec all_parts = parts
+  for at, part in take parts {
     invariant rows.size == at
     invariant every i in 0..at {
       rows[i]
-        == SavedStation { name, position: @position, history: parts[i], is_continuation: i > 0 }
+        == SavedStation { name, position: @position, history: all_parts[i], is_continuation: i > 0 }
     }
 
     rows.push(SavedStation { name, position: @position, history: part, is_continuation: at > 0 })
@@ -66,7 +67,7 @@ fn Station.restore_more(edit self, row: SavedStation) {
   if row.voiding is some(voiding) {
     if @history.has(voiding.date, voiding.reading) { panic("a voided reading still stands") }
     room.extend_by_one(edit @audit)
-    @audit.push(voiding)
+    @audit.push(Box.of(voiding))
   } else {
     if not @audit.is_empty() { panic("a station's readings came after its audit") }
     @history.join(row.history)
@@ -193,7 +194,7 @@ spec fn rows_of_entry(entry: MapEntry<Name, Station>) -> [SavedStation] {
     + entry.value.audit.map(line => entry.value.audit_row(entry.key, line))
 }
 
-spec fn audit_in(rows: [SavedStation], name: Name) -> [Voiding] {
+spec fn audit_in(rows: [SavedStation], name: Name) -> [Box<Voiding>] {
   rows.flat_map(row => if row.name == name and row.voiding is some(line) { [line] } else { [] })
 }
 
@@ -283,7 +284,12 @@ proof fn rows_describe(saved: Desk, count: Int) {
   }
 }
 
-proof fn audit_rows_give_audit(station: Station, own_name: Name, lines: [Voiding], name: Name) {
+proof fn audit_rows_give_audit(
+  station: Station,
+  own_name: Name,
+  lines: [Box<Voiding>],
+  name: Name,
+) {
   claim audit_in(lines.map(line => station.audit_row(own_name, line)), name)
     == if name == own_name { lines } else { [] }
 }

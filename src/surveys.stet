@@ -1,11 +1,20 @@
 // A station's surveys, and the status that they give it.
-import bytes { Bytes }
 import time
 import ./readings { Electrode, Reading }
 
 // All of a station's readings from one date. Nothing says which came first, so they count as one.
-pub data Survey { date: time.Date, readings: List<Reading> } where readings.size > 0
-pub Survey is Bytes
+// `day` takes a third of a Date's memory.
+pub data Survey { day: time.DayNumber, readings: List<Box<Reading>> } where readings.size > 0
+
+pub fn Survey.new(date: time.Date, readings: [Reading]) -> Survey {
+  require readings.size > 0
+  claim result.date() == date
+
+  proof time.epoch_day_round_trip(date)
+  Survey { day: date.day_number(), readings: readings.map(each => Box.of(each)) }
+}
+
+pub fn Survey.date(self) -> time.Date { time.Date.from_day_number(@day) }
 
 // `first_pass` is the electrode of the one survey that counts toward recovery so far, if any does.
 pub type Status = unsurveyed | compliant | deficient(first_pass: Electrode?)
@@ -17,14 +26,14 @@ pub spec fn has_passed_with(survey: Survey, electrode: Electrode) -> Bool {
 }
 
 // The survey at `at` and the one before it both met the criterion, with one type of electrode.
-pub spec fn recovers_at(surveys: [Survey], at: Int) -> Bool {
+pub spec fn recovers_at(surveys: [Box<Survey>], at: Int) -> Bool {
   1 <= at < surveys.size
     and has_passed_with(surveys[at - 1], surveys[at].readings[0].electrode)
     and has_passed_with(surveys[at], surveys[at].readings[0].electrode)
 }
 
 // One of the first `count` surveys failed, and none of them has recovered from that.
-pub spec fn has_open_failure(surveys: [Survey], count: Int) -> Bool {
+pub spec fn has_open_failure(surveys: [Box<Survey>], count: Int) -> Bool {
   any failed in 0..min(count, surveys.size) {
     has_failed(surveys[failed])
       and every later in failed + 1..count { not recovers_at(surveys, later) }
@@ -32,7 +41,7 @@ pub spec fn has_open_failure(surveys: [Survey], count: Int) -> Bool {
 }
 
 // The status that the rules give a station after its first `count` surveys.
-pub spec fn status_by_rule(surveys: [Survey], count: Int) -> Status {
+pub spec fn status_by_rule(surveys: [Box<Survey>], count: Int) -> Status {
   latest = surveys.get(count - 1) else return :unsurveyed
   if not has_open_failure(surveys, count) { return :compliant }
 
@@ -51,7 +60,7 @@ pub fn Status.after(self, survey: Survey) -> Status {
 }
 
 // Returns the status that these surveys give a station. They're in order of date.
-pub fn status_of(surveys: [Survey]) -> Status {
+pub fn status_of(surveys: [Box<Survey>]) -> Status {
   // **Recovery.** A station is deficient from a failure until two consecutive surveys pass with the
   // same type of electrode, and at no other time.
   claim (result is :deficient(_)) == has_open_failure(surveys, surveys.size)
@@ -78,7 +87,7 @@ pub fn status_of(surveys: [Survey]) -> Status {
 
 // A crew is never sent out with the wrong electrode. At 1/2 the next survey clears the station just
 // when it passes with the type that's named, and at 0/2 no single survey does.
-pub proof fn count_foretells_recovery(surveys: [Survey], next: Int) {
+pub proof fn count_foretells_recovery(surveys: [Box<Survey>], next: Int) {
   require 0 <= next < surveys.size
   claim if status_of(surveys[..next]) is :deficient(first_pass) {
     (status_of(surveys[..next + 1]) is :compliant)

@@ -4,9 +4,9 @@ fn miss(electrode: Electrode) -> Reading { Reading { crew: "A", electrode, poten
 
 // Each list of readings is one day's survey.
 fn status_after(days: List<List<Reading>>) -> Status {
-  var surveys = List<Survey>()
+  var surveys = List<Box<Survey>>()
   for day, taken in days {
-    surveys.push(Survey { date: time.Date.from_day_number(day), readings: taken })
+    surveys.push(Box.of(Survey(time.Date.from_day_number(day), taken)))
   }
 
   status_of(surveys)

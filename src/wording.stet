@@ -91,10 +91,10 @@ pub spec fn reading_line(date: time.Date, reading: Reading, standing: Status) ->
 }
 
 // The lines of the first `count` surveys. Each ends with the status that its survey left.
-pub spec fn survey_lines(past: [Survey], count: Int) -> [u8] {
+pub spec fn survey_lines(past: [Box<Survey>], count: Int) -> [u8] {
   survey = past.get(count - 1) else return []
   survey_lines(past, count - 1) + survey.readings.flat_map(
-    reading => reading_line(survey.date, reading, status_by_rule(past, count))
+    reading => reading_line(survey.date(), reading, status_by_rule(past, count))
   )
 }
 
@@ -120,7 +120,7 @@ pub spec fn audit_line(line: Voiding) -> [u8] {
   who + " " + taken + " " + verdict(line.reading) + " " + change + " " + line.reason + "\n"
 }
 
-pub spec fn audit(lines: [Voiding]) -> [u8] {
+pub spec fn audit(lines: [Box<Voiding>]) -> [u8] {
   "OK " + signed_decimal(lines.size) + "\n" + lines.flat_map(audit_line)
 }
 

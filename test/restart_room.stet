@@ -52,7 +52,8 @@ fn Workload.next_round(edit self) -> List<Text> {
     return names.map(each => "FILE {each} {date(0)} N CSE 0")
   }
 
-  growth = if @rng.chance(0.9) { @mostly } else { Growth.all[@rng.below(Growth.all.size)] }
+  var growth = if @rng.chance(0.9) { @mostly } else { Growth.all[@rng.below(Growth.all.size)] }
+  if growth is :stations and @station_count + @route.size > 100_000 { growth = :surveys }
   match growth {
     :surveys => {
       @day += 1

@@ -136,6 +136,7 @@ pub fn Desk.place(edit self, name: Name, position: Position) -> Placement {
 
   if @first_names.has(name) { fail Refusal.name_taken }
   if @stations.size >= max_stations { fail Refusal.too_many_stations }
+  room.extend_by_an_eighth(edit @stations)
   @stations[name] = Station(position, history.new())
   :added
 }
@@ -163,13 +164,18 @@ pub fn Desk.rename(edit self, old_name: Name, new_name: Name) -> Renaming {
 
   first_name = copy (@first_names.get(old_name) else old_name)
   if @first_names.get(new_name) is some(owner) and owner != first_name { fail Refusal.name_taken }
-  @first_names[old_name] = first_name
-  @first_names[new_name] = first_name
+  keep_name(edit @first_names, old_name, first_name)
+  keep_name(edit @first_names, new_name, first_name)
 
   // The station is moved, since there may be no memory for a copy of its records.
   station = @stations.swap_remove(old_name) else panic("the station was just found")
   @stations[new_name] = station
   :renamed
+}
+
+fn keep_name(edit first_names: Map<Name, Name>, name: Name, first_name: Name) {
+  if not first_names.has(name) { room.extend_by_doubling(edit first_names) }
+  first_names[name] = first_name
 }
 
 // What a crew is told about a reading. `status` is the station's, with all that's been filed.

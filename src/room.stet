@@ -6,3 +6,29 @@
 // and leaves a hole that counts against the limit until its neighbors have moved too. When that is
 // depends on the order of the filings, and a restart changes the neighbors. Boxes stay put.
 pub fn extend_by_one<T>(edit items: List<Box<T>>) { items.reserve_exact(1) }
+
+// Makes room for one more entry, in steps of at most an eighth. A Map takes larger steps while
+// memory is plentiful, so this moves the entries to a new one. That briefly takes their memory
+// twice, which only suits a Map whose size has a limit.
+pub fn extend_by_an_eighth<K: Key, V>(edit entries: Map<K, V>) {
+  claim entries == old entries
+
+  step = max(power_of_two_above(entries.size) / 16, 1)
+  if entries.size % step != 0 { return }
+
+  var larger = Map<K, V>()
+  larger.reserve(entries.size + step)
+  for (key, value) in take replace(edit entries, Map()).into_list() { _ = larger.put(key, value) }
+  entries = larger
+}
+
+// Makes room for one more entry, by doubling the Map in place however much memory is left.
+pub fn extend_by_doubling<K: Key, V>(edit entries: Map<K, V>) {
+  entries.reserve(power_of_two_above(entries.size) - entries.size)
+}
+
+fn power_of_two_above(size: Size) -> Int {
+  var power = 1
+  while power <= size { power *= 2 }
+  power
+}

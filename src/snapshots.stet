@@ -91,11 +91,12 @@ pub Desk is state_machine.InRows {
 
   fn restore(edit self, row: SavedStation) {
     if row.first_name is some(first_name) {
-      @first_names[row.name] = first_name
+      keep_name(edit @first_names, row.name, first_name)
     } else if row.is_continuation {
       edit station = @stations.get(row.name) else panic("a station's first row is missing")
       station.restore_more(row)
     } else {
+      room.extend_by_an_eighth(edit @stations)
       @stations[row.name] = Station(row.position, row.history)
     }
   }

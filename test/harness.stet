@@ -48,7 +48,9 @@ pub fn Crews.new(port: net.Port) -> Crews {
 pub fn Crews.send(edit self, commands: [Text]) -> Int {
   step = @clients.size
   for first, edit client in @clients {
-    for at in first..commands.size by step { client.send(commands[at]) }
+    var lines = ""
+    for at in first..commands.size by step { lines.add("{commands[at]}\n") }
+    client.socket.add(lines)
   }
 
   var confirmed = 0

@@ -70,9 +70,32 @@ fn file_after_a_clean_stop(port: net.Port) {
   stop_cleanly(second)
 }
 
+// The stations are registered once old names have taken much of the memory, and loaded before them.
+fn room_after_renames(port: net.Port, restarts: Bool) -> Int {
+  var server = start_server(port, memory_limit("36M")), crews = Crews(port)
+  crews.send_all(List.filled_by(1000, i => "STATION A-{i}/0 0"))
+  for round in 0..100 {
+    crews.send_all(List.filled_by(1000, i => "RENAME A-{i}/{round} A-{i}/{round + 1}"))
+  }
+
+  for first in 0..65_000 by 1000 { crews.send_all(registrations(first, first + 1000)) }
+  if restarts {
+    stop_cleanly(server)
+    server = start_server(port, memory_limit("36M"))
+    crews = Crews(port)
+  }
+
+  var day = 0
+  while crews.send(survey(1000, day)) == 1000 { day += 1 }
+  stop_cleanly(server)
+  day
+}
+
 fn main() {
   port = settings.port("PORT") else panic("PORT isn't set")
   crash_and_fail_a_write(port)
   register_until_full(port + 1)
   file_after_a_clean_stop(port + 2)
+  days = room_after_renames(port + 3, restarts: false)
+  if room_after_renames(port + 4, restarts: true) < days * 9 / 10 { panic("a restart took room") }
 }

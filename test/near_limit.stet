@@ -48,14 +48,15 @@ fn crash_and_fail_a_write(port: net.Port) {
   _ = exec.stop(server, :kill, 10s)
 }
 
-fn register_until_full(port: net.Port) {
+// Returns how many more stations fit.
+fn register_until_full(port: net.Port, surveyed: Int) -> Int {
   server = start_server(port, memory_limit("64M"))
-  file_surveys(port, 5600, 62)
+  file_surveys(port, surveyed, 62)
   var crews = Crews(port), added = 0
-  for first in 5600..100_000 by 100 { added += crews.send(registrations(first, first + 100)) }
+  for first in surveyed..100_000 by 100 { added += crews.send(registrations(first, first + 100)) }
   check_answers(port, 62)
-  if added < 70_000 { panic("only {added} more stations fit") }
   stop_cleanly(server)
+  added
 }
 
 fn file_after_a_clean_stop(port: net.Port) {
@@ -94,8 +95,9 @@ fn room_after_renames(port: net.Port, restarts: Bool) -> Int {
 fn main() {
   port = settings.port("PORT") else panic("PORT isn't set")
   crash_and_fail_a_write(port)
-  register_until_full(port + 1)
-  file_after_a_clean_stop(port + 2)
-  days = room_after_renames(port + 3, restarts: false)
-  if room_after_renames(port + 4, restarts: true) < days * 9 / 10 { panic("a restart took room") }
+  if register_until_full(port + 1, 5600) < 70_000 { panic("too few stations fit") }
+  if register_until_full(port + 2, 6400) == 100_000 - 6400 { panic("the memory never filled") }
+  file_after_a_clean_stop(port + 3)
+  days = room_after_renames(port + 4, restarts: false)
+  if room_after_renames(port + 5, restarts: true) < days * 9 / 10 { panic("a restart took room") }
 }

@@ -90,6 +90,12 @@ fn respond(edit connection: listener.Connection, line: [u8]) -> Text? {
 
   claim every fetch_report returned report { succeeds and result == protocol.format_report(report) }
 
+  // Want of memory never ends the connection, whose goodbye would tell the client to try again. The
+  // client is told that its report is too long, and is told so for no other reason.
+  claim if fails listener.EndReason(reason) { reason is not :full }
+  claim (succeeds and result == "ERR report_too_long\n")
+    == (listener.Connection.reserve_memory failed :full)
+
   // A valid request is never turned down untried, and no command is run twice.
   claim after protocol.parse returned some(:command(_)) {
     state_machine.execute<Desk, Command, Inquiry, Answer>.calls.size == 1

@@ -18,10 +18,11 @@ A reading "stands" until it's voided. Surveys are made of the standing readings 
 8. A correction is one step. Nobody sees half of it, even after a crash.
 9. An engineer who asks about a segment gets every deficient station in it, once, and no other.
 10. The desk holds no reading that wasn't filed or given as a correction, and only a `STATION` request changes a position.
-11. A server whose records have filled its memory keeps running, stops and starts cleanly, and gives any report that fits in what's left.
+11. A server that has confirmed its records goes on answering under the same memory limit, after any request, crash, failed write or restart. Even when full, it stops cleanly, and gives any report that fits in what's left.
 12. A station's `HISTORY` and `AUDIT` are the same just after a rename as just before, and no other station changes.
 13. A rename is one step. Even after a crash the station has one of its two names, and it's the new one if the rename was confirmed.
 14. A name never passes from one station to another. So rules 4 and 7 hold whatever has been renamed.
+15. A restart leaves about as much room for readings as there was.
 
 ## Other rules
 - The common reference is copper/copper sulfate, and a reading meets the criterion at -850 mV or anything more negative. The offsets are CSE 0, SCE -70, SSC -50 and ZINC -1100 mV.
@@ -35,6 +36,8 @@ A reading "stands" until it's voided. Surveys are made of the standing readings 
 - Tabs and other ASCII white space part a reason's words as spaces do, and the 200 characters are counted once each gap is one space.
 - An audit keeps the order of the voidings even if the clock goes back. Its times leave out the fraction of a second.
 - No request shows a station's old names. One that was given up before the server began to keep them is free.
+- The room for stations and for old names grows in steps. If a step doesn't fit, its request gets `no_room`, and so does every change until the next start. A step for old names doubles their room, so it can be refused well before three quarters of the memory is in use.
+- A connection stays open after `report_too_long`.
 - A connection whose first line is an HTTP request line is closed with no reply, since a web page could have sent it. `RENAME A HTTP/1.1` is such a line, so send that one in lower case, or after another request.
 - A segment's two ends may come in either order. Stations that share a position are listed by name.
 - No valid reading is too negative to pass, and a compliant status doesn't expire.

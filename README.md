@@ -71,6 +71,7 @@ A request is one line of words, in upper or lower case, that ends with a newline
 | `conflict electrode millivolts` | The crew has already filed these other values for that station and date, and they stay |
 | `too_many_stations`, `too_many_readings` | The limits are 100,000 stations, and 20,000 readings at each, counting the voided ones. `VOID` and `RENAME` work at a full station, and `RENAME` on a full desk |
 | `no_room` | The server's disk or memory is full |
+| `report_too_long` | There's no memory for this report. See [Memory](#memory) |
 
 ## Putting back a reading that was voided by mistake
 A voiding is final, so that crew's name can't file the same values again for that station and date. Find the reading in the station's `AUDIT`, and file it with the same date, electrode and potential, under the crew's name with a mark:
@@ -129,4 +130,9 @@ The proofs go from a line that has been read to the reply that's handed over to 
 - The built server at its limits, of 100,000 stations, a history of 20,000 readings and an audit of 20,000 lines, its renames at that size, and its restart after a kill and after a clean stop.
 - That a snapshot's rows are small, that an audit fits in the memory that's reserved for it, that a rename copies no records, and that the built server stops cleanly, starts again and answers engineers with its memory full. A restart after a crash isn't tested with a full memory, and REVIEWS.md has a case where it fails.
 
-All records are held in memory. A million readings took about 200 MB, and the server paused for about a third of a second at each snapshot of them. A voided reading takes up to about 600 bytes. `STET_MEMORY=2G` sets a limit, which is otherwise the container's or the machine's. At about three quarters of it, `STATION`, `RENAME`, `FILE`, `VOID` and `CORRECT` get `ERR no_room`. Reports go on, but a long one may not fit: a full server with 64 MB lists about 1,000 stations at a time, or an audit of about 250 lines. Such a request waits for 30 s and gets `ERR try_again`, so ask for a shorter segment, or raise the limit.
+## Memory
+All records are held in memory. A million readings with short crew names took about 110 MB, and a snapshot of them took about 0.7 s, for part of which the server pauses. A voided reading takes up to about 600 bytes, and an old name up to about 250. `STET_MEMORY=2G` sets a limit, which is otherwise the container's or the machine's. As it adds stations or starts, the server may briefly use up to 9 MB more than it keeps, so leave a very small container that much beyond the limit.
+
+At about three quarters of the limit, `STATION`, `RENAME`, `FILE`, `VOID` and `CORRECT` get `ERR no_room`. A crash, a failed write or a restart leaves about as much room as there was.
+
+Reports go on, but a long one may not fit, even before the server is full. A full server with 64 MB lists about 1,000 stations at a time, or an audit of about 250 lines. Such a request waits for memory for 30 s, or for up to a minute while other long reports are being given, and then gets `ERR report_too_long`. It doesn't wait if its client has closed its sending side. Unless other long reports were using the memory, sending it again won't help. Ask for a `DEFICIENT` in shorter segments, and for a `HISTORY` or an `AUDIT`, restart the server with a higher limit.

@@ -113,6 +113,7 @@ fn respond(edit connection: listener.Connection, line: [u8]) -> Text? {
       Refusal(reason) => protocol.format_refusal(reason)
       error.Error { status: 507, .. } => "ERR no_room\n"
       error.Error(_) => "ERR try_again\n"
+      listener.EndReason(:full) => "ERR report_too_long\n"
       listener.EndReason(reason) => fail reason
     }
   }

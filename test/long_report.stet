@@ -29,6 +29,7 @@ fn main() {
   began = Clock.monotonic()
   engineer.check("DEFICIENT 0 100000", "ERR report_too_long")
   if Clock.monotonic() - began > 35s { panic("the engineer waited too long") }
+  engineer.check("DEFICIENT 0 0", "OK 1")
   check_listing(port, 1, 8)
 
   // The server wasn't full.

@@ -68,8 +68,8 @@ pub fn execute(edit state: Desk, command: Command) -> Answer {
   // which would take more of them than memory can hold.
   claim never panics except [History.reading_count]
 
-  // These five cover every command, including any that's added later.
-  claim if fails { state.stations == old state.stations }
+  // These seven cover every command, including any that's added later.
+  claim if fails { state == old state }
 
   // **Readings.** Only the one that's named stops standing, and the desk gains only the one that it
   // confirms. A correction does both or neither.
@@ -92,7 +92,7 @@ pub fn execute(edit state: Desk, command: Command) -> Answer {
         and command is :void(station, voiding)
         and station == name
         and (old state).holds(name, voiding.date, voiding.reading) {
-      state.audit_of(name) == (old state).audit_of(name) + [voiding]
+      state.audit_of(name) == (old state).audit_of(name) + [Box.of(voiding)]
     } else {
       state.audit_of(name_after(command, succeeds, name)) == (old state).audit_of(name)
     }
@@ -124,22 +124,49 @@ pub fn execute(edit state: Desk, command: Command) -> Answer {
       }
   }
 
-  // A station is always placed if there's room, and the answer says what became of it.
+  // **Names.** Each stays with its station, and only a command that gives a name takes it up.
+  claim every name: Name {
+    state.owner_of(name) == match command {
+      :place(placed, _) if succeeds and placed == name and (old state).owner_of(name) is none =>
+        name
+      :rename(old_name, new_name) if succeeds and new_name == name => (old state).owner_of(old_name)
+      else => (old state).owner_of(name)
+    }
+  }
+
+  // Whatever was renamed, a request under a name that a station has had reaches it or no station.
+  // With the claims above, a retry then finds all that the station has stored or voided.
+  claim if (old state).tells_stations_apart() {
+    state.tells_stations_apart() and every station, _ in old state.stations {
+      every name, _ in state.stations {
+        if (old state).owner_of(name) == (old state).owner_of(station) {
+          name == name_after(command, succeeds, station)
+        }
+      }
+    }
+  }
+
+  // A station is always placed if its name is free and there's room, and the answer says what
+  // became of it.
   claim if command is :place(name, position) {
-    if (old state).stations.has(name) or (old state).stations.size < desk.max_stations {
+    if not (old state).stations.has(name) and (old state).owner_of(name) is not none {
+      fails Refusal.name_taken
+    } else if (old state).stations.has(name) or (old state).stations.size < desk.max_stations {
       succeeds and result == :placed((old state).placement_for(name, position))
     } else {
       fails Refusal.too_many_stations
     }
   }
 
-  // **Renames.** One is refused just when there's no such station, or another has the new name.
+  // **Renames.** One is refused just when there's no such station, or another has had the new name.
   claim if command is :rename(old_name, new_name) {
     if not (old state).stations.has(old_name) {
       fails Refusal.unknown_station
     } else if new_name == old_name {
-      succeeds and result == :named(:unchanged) and state.stations == old state.stations
-    } else if (old state).stations.has(new_name) {
+      succeeds and result == :named(:unchanged) and state == old state
+    } else if (old state).stations.has(new_name)
+        or ((old state).owner_of(new_name) is some(owner)
+          and (old state).owner_of(old_name) != owner) {
       fails Refusal.name_taken
     } else {
       succeeds and result == :named(:renamed) and not state.stations.has(old_name)

@@ -45,6 +45,30 @@ pub type Desk {
   // No command removes a station, or loses or changes a line of its audit. A reading that stops
   // standing is in the audit. A station that loses its name is whole under one that was free.
   claim every method except [restore] { keeps_readings(old self, self) }
+  // No command lets a name pass from one station to another.
+  claim every method except [restore] { keeps_names(old self, self) }
+
+// A station is known for good by the first name that it had. This gives that for the station that
+// has or had `name`, and none if no station ever did.
+pub spec fn Desk.owner_of(self, name: Name) -> Name? {
+  if @first_names.get(name) is some(first_name) { return first_name }
+  if @stations.has(name) { name } else { none }
+}
+
+spec fn keeps_names(was: Desk, now: Desk) -> Bool {
+  every name: Name {
+    was.owner_of(name) is none or now.owner_of(name) == was.owner_of(name)
+  }
+}
+
+// No two stations are known by one first name, and a first name is its own station's. A new desk is
+// like that, and every command and restart keeps it so.
+pub spec fn Desk.tells_stations_apart(self) -> Bool {
+  (every _, first_name in @first_names { @first_names.has(first_name) })
+    and every one, _ in @stations {
+      every other, _ in @stations { one == other or @owner_of(one) != @owner_of(other) }
+    }
+}
 
 spec fn keeps_readings(was: Desk, now: Desk) -> Bool {
   was.stations.size <= now.stations.size and every name, station in was.stations {
@@ -91,7 +115,7 @@ pub spec fn Desk.audit_of(self, name: Name) -> [Box<Voiding>] {
 pub spec fn Desk.position_of(self, name: Name) -> Position? { @stations.get(name)?.position }
 
 pub fn new() -> Desk {
-  claim result.stations.is_empty()
+  claim result.stations.is_empty() and result.first_names.is_empty()
 
   Desk {}
 }
@@ -112,6 +136,7 @@ pub fn Desk.place(edit self, name: Name, position: Position) -> Placement {
     == (not (old @stations).has(name)
       and ((old @first_names).has(name) or (old @stations).size >= max_stations))
   claim if fails { identical(self, old self) }
+  claim identical(@first_names, old @first_names)
 
   claim if succeeds {
     @position_of(name) == position and result == (old self).placement_for(name, position)
@@ -298,14 +323,16 @@ fn Station.void(edit self, voiding: Voiding) -> Amendment {
   claim if fails or result is :duplicate {
     identical(self, old self)
   } else {
-    @position == old @position and @audit == old @audit + [voiding] and every day: time.Date {
-      every other: Reading {
-        @history.holds(day, other)
-          == (((old self).history.holds(day, other)
-              and not (day == voiding.date and other == voiding.reading))
-            or is_correction_to(voiding, day, other))
+    @position == old @position
+      and @audit == old @audit + [Box.of(voiding)]
+      and every day: time.Date {
+        every other: Reading {
+          @history.holds(day, other)
+            == (((old self).history.holds(day, other)
+                and not (day == voiding.date and other == voiding.reading))
+              or is_correction_to(voiding, day, other))
+        }
       }
-    }
   }
 
   Voiding { date, reading, .. } = voiding
@@ -322,6 +349,7 @@ fn Station.void(edit self, voiding: Voiding) -> Amendment {
 
   proof history.has_one_per_crew(@history, date, reading)
   @history.remove(date, reading)
+  proof history.has_not_filed(@history, date, reading.crew)
   room.extend_by_one(edit @audit)
   @audit.push(Box.of(voiding))
   if replacement is some(corrected) { @history.insert(date, corrected) }

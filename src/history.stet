@@ -1,6 +1,7 @@
 // The standing readings of one station, grouped into surveys.
 import bytes { Bytes }
 import time
+import ./names { Name }
 import ./readings { Reading }
 import ./refusal { Refusal }
 import ./room
@@ -38,8 +39,12 @@ pub SurveyV1 is Bytes
 
 pub fn new() -> History { History {} }
 
+spec fn is_in(readings: [Box<Reading>], reading: Reading) -> Bool {
+  any each in readings { each.value == reading }
+}
+
 pub spec fn History.holds(self, date: time.Date, reading: Reading) -> Bool {
-  any survey in @surveys { survey.date() == date and survey.readings.has(reading) }
+  any survey in @surveys { survey.date() == date and is_in(survey.readings, reading) }
 }
 
 pub spec fn History.has_filed(self, date: time.Date, crew: Str) -> Bool {
@@ -177,17 +182,20 @@ pub fn History.remove(edit self, date: time.Date, reading: Reading) {
   }
 
   at = @surveys.partition_point(each => each.date() < date)
+  prove at < @surveys.size and @surveys[at].date() == date
   proof survey_has_its_day(self, at)
-  place = @surveys[at].readings.find(Box.of(reading)) else panic("the survey lacks that reading")
+  place = @surveys[at].readings.find_where(each => each.value == reading)
+    else panic("the survey lacks that reading")
   if @surveys[at].readings.size == 1 {
     _ = @surveys.remove(at)
   } else {
     _ = @surveys[at].readings.remove(place)
+    proof survey_has_its_day(self, at)
   }
 }
 
 spec fn is_among(surveys: [Box<Survey>], date: time.Date, reading: Reading) -> Bool {
-  any survey in surveys { survey.date() == date and survey.readings.has(reading) }
+  any survey in surveys { survey.date() == date and is_in(survey.readings, reading) }
 }
 
 pub spec fn any_holds(parts: [History], date: time.Date, reading: Reading) -> Bool {
@@ -238,7 +246,7 @@ pub fn History.split(self, max_size: Int) -> List<History> {
         every each: Reading {
           (any_holds(parts, date, each) or part.holds(date, each))
             == (is_among(@surveys[..at], date, each)
-              or (date == survey.date() and survey.readings[..i].has(each)))
+              or (date == survey.date() and is_in(survey.readings[..i], each)))
         }
       }
 
@@ -248,8 +256,11 @@ pub fn History.split(self, max_size: Int) -> List<History> {
       }
 
       proof crew_is_new(self, at, i)
-      prove not part.has_filed(survey.date(), reading.crew)
-      prove every each in parts { not each.has_filed(survey.date(), reading.crew) }
+      proof has_not_filed(part, survey.date(), reading.crew)
+      prove every each in parts { not each.has_filed(survey.date(), reading.crew) } by {
+        has_not_filed(each, survey.date(), reading.crew)
+      }
+
       part.insert(survey.date(), reading)
       size += 1
     }
@@ -282,7 +293,7 @@ pub fn History.join(edit self, part: History) {
           @holds(date, each)
             == ((old self).holds(date, each)
               or is_among(part.surveys[..at], date, each)
-              or (date == survey.date() and survey.readings[..i].has(each)))
+              or (date == survey.date() and is_in(survey.readings[..i], each)))
         }
       }
 
@@ -355,7 +366,7 @@ proof fn survey_is_in_both(a: History, b: History, at: Int) {
 proof fn survey_has_its_day(past: History, at: Int) {
   require 0 <= at < past.surveys.size
   claim every reading: Reading {
-    past.holds(past.surveys[at].date(), reading) == past.surveys[at].readings.has(reading)
+    past.holds(past.surveys[at].date(), reading) == is_in(past.surveys[at].readings, reading)
   }
 }
 
@@ -365,6 +376,11 @@ pub proof fn has_one_per_crew(past: History, date: time.Date, reading: Reading) 
   claim every other: Reading {
     if other.crew == reading.crew and past.holds(date, other) { other == reading }
   }
+}
+
+pub proof fn has_not_filed(past: History, date: time.Date, crew: Name) {
+  require every reading: Reading { not past.holds(date, reading) or reading.crew != crew }
+  claim not past.has_filed(date, crew)
 }
 
 // Nothing before a reading has its date and its crew.

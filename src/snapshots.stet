@@ -28,6 +28,7 @@ fn Station.rows(self, name: Name) -> List<SavedStation> {
       and result[at].position == @position
       and result[at].is_continuation == (at > 0)
       and result[at].voiding is none
+      and result[at].first_name is none
       and every earlier in 0..at {
         history.are_apart(result[earlier].history, result[at].history)
       }
@@ -106,12 +107,12 @@ pub Desk is state_machine.InRows {
 // the proof needs this.
 pub fn reloaded(saved: Desk) -> Desk {
   // **Snapshots.** A desk's own rows pass every check, and every station comes back with the same
-  // position, readings, audit and status.
+  // position, readings, audit, status and old names.
   claim never panics
   claim terminates
-  claim result.stations == saved.stations
+  claim result == saved
 
-  rows = snapshot_of(saved)
+  (rows, name_rows) = snapshot_of(saved)
   var loaded = new()
   for at, row in rows {
     // The new desk has the stations, positions, readings and audits of the rows that are done.
@@ -119,6 +120,7 @@ pub fn reloaded(saved: Desk) -> Desk {
       loaded.stations.has(name) == rows[..at].any(each => each.name == name)
     }
 
+    invariant loaded.first_names.is_empty()
     invariant every name, station in loaded.stations { saved.position_of(name) == station.position }
     invariant every name: Name { loaded.audit_of(name) == audit_in(rows[..at], name) }
     invariant every name: Name {
@@ -149,11 +151,33 @@ pub fn reloaded(saved: Desk) -> Desk {
     history.arrival_order_is_ignored(station.history, loaded.stations[name].history)
   }
 
+  restore_names(edit loaded, name_rows, saved.first_names)
   loaded
 }
 
-// This is `restore`, for a row that follows from the ones before it.
+fn restore_names(edit loaded: Desk, rows: [SavedStation], first_names: Map<Name, Name>) {
+  proved require loaded.first_names.is_empty() and rows == rows_of_names(first_names)
+  claim never panics
+  claim loaded.first_names == first_names and loaded.stations == old loaded.stations
+
+  for at, row in rows {
+    invariant loaded.stations == old loaded.stations
+    invariant every name: Name {
+      loaded.first_names.get(name)
+        == if first_names.entry_list()[..at].any(each => each.key == name) {
+          first_names.get(name)
+        } else {
+          none
+        }
+    }
+
+    loaded.restore(row)
+  }
+}
+
+// This is `restore`, for a station's row that follows from the ones before it.
 fn restore_in_turn(edit loaded: Desk, row: SavedStation) {
+  proved require row.first_name is none
   proved require if row.is_continuation {
     loaded.stations.get(row.name) is some(station) and match row.voiding {
       some(line) => not station.history.holds(line.date, line.reading)
@@ -162,32 +186,61 @@ fn restore_in_turn(edit loaded: Desk, row: SavedStation) {
   }
 
   claim never panics
+  claim loaded.first_names == old loaded.first_names
+  claim every name: Name {
+    name == row.name or loaded.stations.get(name) == (old loaded.stations).get(name)
+  }
+
+  claim loaded.stations.get(row.name) is some(station)
+    and if row.is_continuation {
+      station.position == (old loaded.stations)[row.name].position and match row.voiding {
+        some(line) => station.history == (old loaded.stations)[row.name].history
+          and station.audit == (old loaded.stations)[row.name].audit + [Box.of(line)]
+        none => station.audit.is_empty() and every date: time.Date {
+          every reading: Reading {
+            station.history.holds(date, reading)
+              == ((old loaded).holds(row.name, date, reading) or row.history.holds(date, reading))
+          }
+        }
+      }
+    } else {
+      station.position == row.position
+        and station.history == row.history
+        and station.audit.is_empty()
+    }
 
   loaded.restore(row)
 }
 
-// Returns the rows that the engine would be given.
-fn snapshot_of(saved: Desk) -> List<SavedStation> {
+// Returns the rows that the engine would be given: the stations', and then the names'.
+fn snapshot_of(saved: Desk) -> (List<SavedStation>, List<SavedStation>) {
   claim never panics
-  claim are_rows_of(saved, result)
+  claim are_rows_of(saved, result.0) and result.1 == rows_of_names(saved.first_names)
   claim every name: Name {
-    result.any(each => each.name == name) == saved.stations.has(name)
+    result.0.any(each => each.name == name) == saved.stations.has(name)
   }
 
-  claim every name: Name { audit_in(result, name) == saved.audit_of(name) }
+  claim every name: Name { audit_in(result.0, name) == saved.audit_of(name) }
   claim every name: Name {
     every date: time.Date {
       every reading: Reading {
-        rows_hold(result, name, date, reading) == saved.holds(name, date, reading)
+        rows_hold(result.0, name, date, reading) == saved.holds(name, date, reading)
       }
     }
   }
 
   var rows = List<SavedStation>()
   saved.each_row(row => rows.push(row))
-  prove rows == saved.stations.entry_list().flat_map(rows_of_entry)
+  spec station_rows = saved.stations.entry_list().flat_map(rows_of_entry)
+  prove rows == station_rows + rows_of_names(saved.first_names)
+  name_rows = rows.split_off(rows.size - saved.first_names.size)
+  prove rows == station_rows
   proof rows_describe(saved, saved.stations.size)
-  rows
+  (rows, name_rows)
+}
+
+spec fn rows_of_names(first_names: Map<Name, Name>) -> [SavedStation] {
+  first_names.entry_list().map(entry => name_row(entry.key, entry.value))
 }
 
 spec fn rows_of_entry(entry: MapEntry<Name, Station>) -> [SavedStation] {
@@ -196,7 +249,11 @@ spec fn rows_of_entry(entry: MapEntry<Name, Station>) -> [SavedStation] {
 }
 
 spec fn audit_in(rows: [SavedStation], name: Name) -> [Box<Voiding>] {
-  rows.flat_map(row => if row.name == name and row.voiding is some(line) { [line] } else { [] })
+  rows.flat_map(row => if row.name == name and row.voiding is some(line) {
+    [Box.of(line)]
+  } else {
+    []
+  })
 }
 
 // Each row is true of its station, and a station's rows are in the order that `restore` needs.
@@ -211,6 +268,7 @@ spec fn are_rows_of(saved: Desk, rows: [SavedStation]) -> Bool {
 
 spec fn is_true_of(saved: Desk, row: SavedStation) -> Bool {
   saved.position_of(row.name) == row.position
+    and row.first_name is none
     and if row.voiding is some(line) {
       row.is_continuation
         and row.history.surveys.is_empty()

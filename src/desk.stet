@@ -347,6 +347,7 @@ fn Station.void(edit self, voiding: Voiding) -> Amendment {
     if @history.is_full(@audit.size) { fail Refusal.too_many_readings }
   }
 
+  // The crew has no other reading for that date, so its correction has a place.
   proof history.has_one_per_crew(@history, date, reading)
   @history.remove(date, reading)
   proof history.has_not_filed(@history, date, reading.crew)

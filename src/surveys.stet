@@ -10,7 +10,6 @@ pub fn Survey.new(date: time.Date, readings: [Reading]) -> Survey {
   require readings.size > 0
   claim result.date() == date
 
-  proof time.epoch_day_round_trip(date)
   Survey { day: date.day_number(), readings: readings.map(each => Box.of(each)) }
 }
 

@@ -5,7 +5,7 @@ A TCP server where a pipeline's crews file their test station readings. It conve
     stet build
     tmp/main --listen 127.0.0.1:7850 --data data
 
-The records are kept in the `--data` folder, which is created if it's missing. Once it has records, set `DATA_THERE=1`, so that a mistyped folder isn't taken for a new one. Stop the server with SIGTERM, and allow it a minute: it waits up to 30 s for a client that isn't reading its reply, and then takes a snapshot. After a crash, start and stop the same build once before you upgrade it. A build from before `VOID` can't open this one's records, so keep a copy if you may go back. There's no sign-in or encryption, so keep it on a private network.
+The records are kept in the `--data` folder, which is created if it's missing. Once it has records, set `DATA_THERE=1`, so that a mistyped folder isn't taken for a new one. Stop the server with SIGTERM, and allow it a minute: it waits up to 30 s for a client that isn't reading its reply, and then takes a snapshot. After a crash, start and stop the same build once before you upgrade it, and don't set `DATA_NEW_RULES=1` instead, since this build would refuse a logged request that reused a name. Earlier builds can't open this one's records, so keep a copy if you may go back. There's no sign-in or encryption, so keep it on a private network.
 
 ## The protocol
 A request is one line of words, in upper or lower case, that ends with a newline. Replies come in the order of the requests. Here `>` marks what the client sends:
@@ -95,14 +95,13 @@ Here the *desk* is the records in memory and the code that keeps them. A *comman
 **The records**
 - At most one reading stands for a station, a crew and a date. If none does, a filed one is stored, unless it has been voided, its date hasn't begun or the station is full. Filing it again at that station changes nothing.
 - A reading only stops standing when a `VOID` or a `CORRECT` names it, and that request is then the audit's last line. The desk gains only the reading that it confirms, and one command makes both halves of a correction or neither.
-- Every reading that the desk has stored either stands or is in the audit, never both. No command removes, changes or reorders an audit's lines, so a voided reading never counts again at its station.
+- Every reading that the desk has stored either stands or is in the audit, never both. No command removes, changes or reorders an audit's lines, so a voided reading never counts again.
 - A `VOID` or a `CORRECT` gets the first refusal that applies. If none does, it's carried out, or is a retry that changes nothing.
-- Only `STATION` adds or moves a station, and only the one that it names. It's refused only for a new station when the desk is full.
-- A rename is one command. It leaves the station whole under its new name, with the same `HISTORY` and `AUDIT`, and no station under the old one. No other station changes. It's refused exactly when no station has the old name or another has the new one.
+- Only `STATION` adds or moves a station, and only the one that it names. It's refused only for a name that was given up, or for a new station when the desk is full.
+- A rename is one command. It leaves the station whole under its new name, with the same `HISTORY` and `AUDIT`, and no station under the old one. No other station changes. It's refused exactly when no station has the old name or another has had the new one.
+- A name never passes from one station to another. A request under a name that a station has had reaches that station or none, so these rules hold whatever has been renamed. That leaves out names that were given up under a build that didn't keep them.
 - A command that the desk refuses changes nothing, and the reason that it gives is true.
-- Given enough memory, the desk's own snapshot always loads whole. It passes the checks below, and every station comes back with its position, readings, audit and status. Each row of a snapshot, and each logged command, reads back as it was written.
-
-These rules follow a station through its renames. They don't stop a late retry from reaching another station that has since taken the old name.
+- Given enough memory, the desk's own snapshot always loads whole. It passes the checks below, and every station comes back with its position, readings, audit, status and old names. Each row of a snapshot, and each logged command, reads back as it was written.
 
 **Requests and replies**
 - A valid line is read as the request that it spells, and no other line is read as a request. No line makes the parser panic. The desk is asked just that, today's date is the server clock's at UTC+14, and a voiding's time is that clock's as its line is read.
@@ -112,10 +111,10 @@ These rules follow a station through its renames. They don't stop a late retry f
 - `DEFICIENT` lists every deficient station between the two ends, once, and no other. They're in order along the route, each with its true position, latest survey date and status.
 - `HISTORY` shows each of the named station's standing readings once, by date and then crew, with the status that its survey left. `AUDIT` shows all of its audit, in order.
 - The desk's answers, reports and refusals have exactly the text that's described above.
-- The desk makes a report only if memory has been reserved for that many lines. That a request then gets its report, and not an `ERR`, is only tested.
+- The desk makes a report only if memory has been reserved for that many lines. A request gets `report_too_long` exactly when the listener can't reserve that. That it otherwise gets its report, and not an `ERR`, is only tested.
 - No command or report makes the desk panic, short of a count of readings that overflows 64 bits.
 
-The proofs go from a line that has been read to the reply that's handed over to be sent. They assume that memory doesn't run out, so they don't show that a restart fits in it. They rely on two of Stet's libraries: the *listener* reads and sends, and the *engine* (server/state_machine) logs each command before it's answered, runs it on the desk, and writes and loads snapshots. They leave out main, the one line in `run_command` that passes on the engine's failure, and what a client is told as the listener ends its connection.
+The proofs go from a line that has been read to the reply that's handed over to be sent. They assume that memory doesn't run out, and it's only tested that a restart fits in it. They rely on two of Stet's libraries: the *listener* reads and sends, and the *engine* (server/state_machine) logs each command before it's answered, runs it on the desk, and writes and loads snapshots. They leave out main, the one line in `run_command` that passes on the engine's failure, and what a client is told as the listener ends its connection.
 
 ## What's checked at run time
 - Each name, reason, position and potential is checked against its limits as it's read, from a request or from disk.
@@ -124,11 +123,13 @@ The proofs go from a line that has been read to the reply that's handed over to 
 ## What's only tested
 - That main joins the listener, the engine and the desk as the proofs expect. Generated filings, voidings, corrections, moves, renames and restarts go through the real main, and its replies are compared with a plain model of the rules.
 - That confirmed readings get to the disk and back. Simulations of crews that file at once add crashes, power failures and disk faults, and check at every step that the history an engineer has seen follows the rules. Others check that a correction is whole or not made, and stays made, and that just one of two at once is.
-- That a crash leaves a station with one of its two names, and the new one if the rename was confirmed, and that just one of two rival renames is made.
+- That a crash leaves a station with one of its two names, and the new one if the rename was confirmed, and that just one of two rival renames is made. That old names survive restarts and crashes, and that a generated batch that's sent twice stores no reading twice.
 - That a value outside the limits above gets a `bad_…` error, and that a full or failing disk gives `no_room` or `try_again`.
 - Connections: the limit on a line, and closing after a bad request, a minute of silence or a shutdown.
 - The built server at its limits, of 100,000 stations, a history of 20,000 readings and an audit of 20,000 lines, its renames at that size, and its restart after a kill and after a clean stop.
-- That a snapshot's rows are small, that an audit fits in the memory that's reserved for it, that a rename copies no records, and that the built server stops cleanly, starts again and answers engineers with its memory full. A restart after a crash isn't tested with a full memory, and REVIEWS.md has a case where it fails.
+- That a snapshot's rows are small, that an audit fits in the memory that's reserved for it, that a rename copies no records, and that the built server stops cleanly, starts again and answers engineers with its memory full.
+- That the built server answers near its memory limit after a crash, a failed write and a `STATION` that doesn't fit. Drawn workloads of each kind of record check that a restart changes how much it holds by no more than a tenth.
+- That a report that doesn't fit is refused after about 30 s, and that a snapshot from the build before this one loads.
 
 ## Memory
 All records are held in memory. A million readings with short crew names took about 110 MB, and a snapshot of them took about 0.7 s, for part of which the server pauses. A voided reading takes up to about 600 bytes, and an old name up to about 250. `STET_MEMORY=2G` sets a limit, which is otherwise the container's or the machine's. As it adds stations or starts, the server may briefly use up to 9 MB more than it keeps, so leave a very small container that much beyond the limit.

@@ -61,7 +61,7 @@ spec fn keeps_names(was: Desk, now: Desk) -> Bool {
   }
 }
 
-// No two stations are known by one first name, and a first name is its own station's. A new desk is
+// No two stations are known by one first name, and each first name is itself kept. A new desk is
 // like that, and every command and restart keeps it so.
 pub spec fn Desk.tells_stations_apart(self) -> Bool {
   (every _, first_name in @first_names { @first_names.has(first_name) })

@@ -3,8 +3,8 @@
 // itself, a collection doubles whatever room it has, and a loaded one has less than it had before.
 
 // Makes room for one more item, and no spare. The items are boxed because a list moves as it grows,
-// and leaves a hole that counts against the limit until its neighbors have moved too. When that is
-// depends on the order of the filings, and a restart changes the neighbors. Boxes stay put.
+// and leaves a hole that counts against the limit until its neighbors have moved too. A restart
+// changes the neighbors, and so the holes. With boxes, only the pointers move.
 pub fn extend_by_one<T>(edit items: List<Box<T>>) { items.reserve_exact(1) }
 
 // Makes room for one more entry, in steps of at most an eighth. A Map takes larger steps while

@@ -155,6 +155,7 @@ pub fn reloaded(saved: Desk) -> Desk {
   loaded
 }
 
+// This is `restore`, for all the rows of names.
 fn restore_names(edit loaded: Desk, rows: [SavedStation], first_names: Map<Name, Name>) {
   proved require loaded.first_names.is_empty() and rows == rows_of_names(first_names)
   claim never panics

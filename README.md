@@ -128,7 +128,7 @@ The proofs go from a line that has been read to the reply that's handed over to 
 - Connections: the limit on a line, and closing after a bad request, a minute of silence or a shutdown.
 - The built server at its limits, of 100,000 stations, a history of 20,000 readings and an audit of 20,000 lines, its renames at that size, and its restart after a kill and after a clean stop.
 - That a snapshot's rows are small, that an audit fits in the memory that's reserved for it, that a rename copies no records, and that the built server stops cleanly, starts again and answers engineers with its memory full.
-- That the built server answers near its memory limit after a crash, a failed write and a `STATION` that doesn't fit. Drawn workloads of each kind of record check that a restart changes how much it holds by no more than a tenth.
+- That the built server answers near its memory limit after a crash, a failed write and a `STATION` that doesn't fit. Drawn workloads of each kind of record check that with a restart it holds at least nine tenths as much as without.
 - That a report that doesn't fit is refused after about 30 s, and that a snapshot from the build before this one loads.
 
 ## Memory

@@ -117,7 +117,9 @@ fn check_room(port: net.Port, drawn: Workload, ending: unix.SignalKind) {
   total = before + send_rounds(port, edit workload)
 
   Console.print("{drawn.mostly.name}, {drawn.order.name}: {without}, or {total} with a restart")
-  if (total - without).abs() > without / 10 { panic("a restart changed the room") }
+
+  // It may hold more, since a restart wins back up to 1.5 MB of holes, whatever the limit.
+  if total < without - without / 10 { panic("a restart took room") }
   check_after_a_crash(port, server)
 }
 

@@ -1,6 +1,6 @@
 # Test Station Survey Desk
 
-A TCP server where a pipeline's crews file their test station readings. It converts each reading to the copper sulfate reference, judges it against -850 mV, and marks the station compliant or deficient. A deficient station recovers only after two consecutive surveys pass with the same type of electrode. All of a station's readings from one date are one survey. An engineer can void or correct a wrong reading, and the station's audit then shows who did, and why. A station can be renamed, and keeps its records. NOTES.md has the open questions and the finer rules.
+A TCP server where a pipeline's crews file their test station readings. It converts each reading to the copper sulfate reference, judges it against -850 mV, and marks the station compliant or deficient. A deficient station recovers only after two consecutive surveys pass with the same type of electrode. All of a station's readings from one date are one survey. An engineer can void or correct a wrong reading, and the station's audit then shows who did, and why. A station can be renamed, and keeps its records. NOTES.md has the finer rules.
 
     stet build
     tmp/main --listen 127.0.0.1:7850 --data data

@@ -6,27 +6,12 @@ import server/scenarios {
   write_bytes,
 }
 import ./model { Entry }
+import ./scenes/helpers {
+  all_records, ask, converse, history_of, no_station, with_server, with_station,
+}
 import ./steps { Exchange, Step }
 
 with scenarios
-
-fn with_server(scenario: fn()) {
-  scenarios.run(main, settings: ["--listen", "127.0.0.1:8090"], scenario)
-}
-
-// Sends a request on the named connection, which stays open. Returns the reply, which is empty if
-// there wasn't one.
-fn ask(connection: Str, request: Str) -> Text {
-  write_bytes(connection, "{request}\n", 10s).bytes().utf8_lossy().trim_end()
-}
-
-// The same, for a server that has the station TS-1.
-fn with_station(scenario: fn()) {
-  with_server(() => {
-    expect ask("setup", "STATION TS-1 500") == "OK added"
-    scenario()
-  })
-}
 
 test "a station is registered once, and can be moved" {
   with_server(() => {
@@ -321,13 +306,6 @@ test "a segment lists its deficient stations along the route, with both ends inc
   })
 }
 
-// Sends each request in turn on one connection. " | " parts a reply's lines.
-fn converse(connection: Str, exchanges: [(Str, Str)]) {
-  for (request, reply) in exchanges {
-    expect model.without_times(ask(connection, request)).replace("\n", " | ") == reply
-  }
-}
-
 const lost_sign_line: Str =
   "TIME KIM 2026-03-02 N CSE 900 900 fail corrected CSE -900 Lost minus sign"
 
@@ -506,10 +484,6 @@ test "a reason has 1 to 200 printable characters, once its gaps are single space
   })
 }
 
-fn records(connection: Str, stations: [Str] = ["A", "B", "C", "D"]) -> List<Text> {
-  stations.flat_map(name => [ask(connection, "HISTORY {name}"), ask(connection, "AUDIT {name}")])
-}
-
 // Leaves stations A to D, each with an audit.
 fn void_and_correct_at_four_stations() {
   correct_a_lost_sign()
@@ -523,7 +497,7 @@ fn void_and_correct_at_four_stations() {
 test "a voiding that doesn't fit on the disk changes nothing, and one that isn't synced can be retried" {
   with_server(() => {
     void_a_false_pass()
-    before = records("a")
+    before = all_records("a", ["A", "B", "C", "D"])
     request = each(
       "VOID B 2026-03-02 N CSE -90 KIM slip",
       "CORRECT B 2026-03-02 N CSE -90 CSE -91 KIM slip",
@@ -531,7 +505,7 @@ test "a voiding that doesn't fit on the disk changes nothing, and one that isn't
     if each(true, false) {
       set_disk_fault(:full)
       expect ask("a", request) == "ERR no_room"
-      expect records("a") == before
+      expect all_records("a", ["A", "B", "C", "D"]) == before
     } else {
       set_disk_fault(:error)
       expect ask("a", request) == "ERR try_again"
@@ -549,13 +523,13 @@ test "a voiding that doesn't fit on the disk changes nothing, and one that isn't
 test "histories and audits are the same after a kill and after a clean stop, times and all" {
   with_server(() => {
     void_and_correct_at_four_stations()
-    before = records("before")
+    before = all_records("before", ["A", "B", "C", "D"])
 
     for ending in ["kill", "stop"] {
       wait(5s)
       if ending == "kill" { kill() } else { send_sigterm() }
       start([])
-      expect records(ending) == before
+      expect all_records(ending, ["A", "B", "C", "D"]) == before
       converse(ending, [
         ("FILE D 2026-01-05 S SCE -779", "ERR voided"),
         (
@@ -568,7 +542,7 @@ test "histories and audits are the same after a kill and after a clean stop, tim
 }
 
 fn rename_with_records() {
-  before = records("a", ["B"])
+  before = all_records("a", ["B"])
   history = [
     "OK 3 200 deficient 0/2",
     "2026-01-05 N CSE -700 -700 fail deficient 0/2",
@@ -583,7 +557,7 @@ fn rename_with_records() {
     ("HISTORY B", "ERR unknown_station"),
   ])
 
-  expect records("a", ["TS-14"]) == before
+  expect all_records("a", ["TS-14"]) == before
 }
 
 test "a station's records go with its name, and what was voided stays voided" {
@@ -657,17 +631,17 @@ fn refuse_renames() {
 test "a rename that's refused changes nothing" {
   with_server(() => {
     void_and_correct_at_four_stations()
-    before = records("before")
+    before = all_records("before", ["A", "B", "C", "D"])
     refuse_renames()
     expect ask("b", each("RENAME", "RENAME C")) == "ERR bad_request"
-    expect records("after") == before
+    expect all_records("after", ["A", "B", "C", "D"]) == before
   })
 }
 
 test "a line's tags can't be shifted along or swapped" {
   with_server(() => {
     void_and_correct_at_four_stations()
-    before = records("a")
+    before = all_records("a", ["A", "B", "C", "D"])
     converse("a", [
       ("RENAME D E", "OK renamed"),
       ("RENAME C D", "ERR name_taken"),
@@ -677,8 +651,8 @@ test "a line's tags can't be shifted along or swapped" {
       ("STATION C 7", "ERR name_taken"),
     ])
 
-    expect records("a", ["A", "B", "F", "E"]) == before
-    for reply in records("a", ["C", "D"]) { expect reply == "ERR unknown_station" }
+    expect all_records("a", ["A", "B", "F", "E"]) == before
+    expect all_records("a", ["C", "D"]) == [no_station, no_station]
   })
 }
 
@@ -797,13 +771,13 @@ test "renamed stations are the same after a kill and after a clean stop, times a
     refuse_renames()
     put_back_a_failure()
     names: List<Str> = ["A", "B", "C", "D", "TS-14", "TS-14A", "TS-20"]
-    before = records("before", names)
+    before = all_records("before", names)
 
     for ending in ["kill", "stop"] {
       wait(5s)
       if ending == "kill" { kill() } else { send_sigterm() }
       start([])
-      expect records(ending, names) == before
+      expect all_records(ending, names) == before
       converse(ending, [
         ("AUDIT A", "ERR unknown_station"),
         (
@@ -818,11 +792,11 @@ test "renamed stations are the same after a kill and after a clean stop, times a
 test "a rename that doesn't fit on the disk changes nothing, and one that isn't synced can be retried" {
   with_server(() => {
     void_a_false_pass()
-    before = records("a", ["B", "NEW"])
+    before = all_records("a", ["B", "NEW"])
     if each(true, false) {
       set_disk_fault(:full)
       expect ask("a", "RENAME B NEW") == "ERR no_room"
-      expect records("a", ["B", "NEW"]) == before
+      expect all_records("a", ["B", "NEW"]) == before
     } else {
       set_disk_fault(:error)
       expect ask("a", "RENAME B NEW") == "ERR try_again"
@@ -830,11 +804,11 @@ test "a rename that doesn't fit on the disk changes nothing, and one that isn't 
 
     set_disk_fault(:ok)
     wait(10s)
-    was_done = records("b", ["NEW", "B"]) == before
+    was_done = all_records("b", ["NEW", "B"]) == before
     expect ask("b", "RENAME B NEW") == if was_done { "ERR unknown_station" } else { "OK renamed" }
     power_loss()
     start([])
-    expect records("c", ["NEW", "B"]) == before
+    expect all_records("c", ["NEW", "B"]) == before
   })
 }
 
@@ -851,7 +825,7 @@ test "a long report is whole, even if it grows while it's being asked for" {
     filings = entries.map(entry => "FILE TS-1 {entry.words()}")
     _ = ask("crew", filings[..119].join("\n"))
     for count in 119..=121 {
-      expect ask("engineer", "HISTORY TS-1") == model.history(500, entries[..count]).trim_end()
+      expect ask("engineer", "HISTORY TS-1") == history_of(entries[..count])
       _ = ask("crew", filings[count])
     }
 
@@ -863,7 +837,7 @@ test "a long report is whole, even if it grows while it's being asked for" {
       ),
     )
     shown = replies[0].lines().size - 1
-    expect shown >= 122 and replies[0] == model.history(500, entries[..shown]).trim_end()
+    expect shown >= 122 and replies[0] == history_of(entries[..shown])
   })
 }
 

@@ -3,8 +3,8 @@
 import sim
 import tasks
 import server/scenarios { power_loss, send_sigterm, set_disk_fault, start, wait, write_bytes }
-import ./main
-import ./model { Entry }
+import ../model { Entry }
+import ./helpers { Records, all_records, ask, history_of, no_station, records, with_station }
 
 // What the clients have been told so far.
 shared port Witness = Told { confirm, confirmed, see, is_by_the_rules }
@@ -19,7 +19,7 @@ fn Told.confirmed(self) -> List<Entry> { @confirmed_entries }
 // follow the rule.
 fn Told.see(edit self, history: Str, confirmed_before: [Entry]) {
   shown = entries_in(history)
-  if not confirmed_before.all(entry => shown.has(entry)) or history != model.history(500, shown) {
+  if not confirmed_before.all(entry => shown.has(entry)) or history != history_of(shown) {
     @has_kept_the_rules = false
   }
 
@@ -44,16 +44,9 @@ const all_entries: List<Entry> = [
 
 with scenarios, Witness = Told {}
 
-fn with_station(scenario: fn()) {
-  scenarios.run(main.main, settings: ["--listen", "127.0.0.1:8090"], () => {
-    expect ask("setup", "STATION TS-1 500") == "OK added\n"
-    always(() => Witness.is_by_the_rules(), scenario)
-  })
-}
-
-// The reply is empty if there wasn't one.
-fn ask(connection: Str, request: Str) -> Text {
-  write_bytes(connection, "{request}\n", 10s).bytes().utf8_lossy()
+// The same as `with_station`, and every step checks the histories that engineers have seen.
+fn with_witness(scenario: fn()) {
+  with_station(() => always(() => Witness.is_by_the_rules(), scenario))
 }
 
 // Returns the reply's first two words, such as "OK stored".
@@ -67,13 +60,13 @@ fn file(connection: Str, entry: Entry) -> Text {
 fn watch(connection: Str) -> Bool {
   confirmed_before = Witness.confirmed()
   reply = ask(connection, "HISTORY TS-1")
-  if reply is "" | "ERR try_again\n" { return false }
+  if reply is "" | "ERR try_again" { return false }
   Witness.see(reply, confirmed_before)
   true
 }
 
 test "the rule holds at every step while crews file each reading twice at once" {
-  with_station(() => {
+  with_witness(() => {
     replies = simulate(only: [], () => tasks.map_index(2 * all_entries.size, i => {
       wait(Duration.from_ms(Sim.below(2) * 300))
       reply = file("crew-{i}", all_entries[i / 2])
@@ -82,12 +75,12 @@ test "the rule holds at every step while crews file each reading twice at once" 
     }))
 
     for pair in replies.chunks(2) { expect pair.sorted() == ["OK duplicate", "OK stored"] }
-    expect ask("last", "DEFICIENT 0 500") == "OK 1\nTS-1 500 2027-01-04 deficient 1/2 CSE\n"
+    expect ask("last", "DEFICIENT 0 500") == "OK 1\nTS-1 500 2027-01-04 deficient 1/2 CSE"
   })
 }
 
 test "when a crew files two values for one survey at once, just one is stored" {
-  with_station(() => {
+  with_witness(() => {
     potentials = [-700, -900]
     replies = simulate(only: [], () => tasks.map(potentials, potential => {
       ask("crew{potential}", "FILE TS-1 2027-01-01 ANN CSE {potential}")
@@ -95,14 +88,14 @@ test "when a crew files two values for one survey at once, just one is stored" {
 
     winner =
       replies.find_where(reply => reply.starts_with("OK stored")) else panic("none was stored")
-    expect replies[1 - winner] == "ERR conflict CSE {potentials[winner]}\n"
+    expect replies[1 - winner] == "ERR conflict CSE {potentials[winner]}"
     entry = Entry { day: 1, crew: "ANN", electrode: "CSE", potential: potentials[winner] }
-    expect ask("engineer", "HISTORY TS-1") == model.history(500, [entry])
+    expect ask("engineer", "HISTORY TS-1") == history_of([entry])
   })
 }
 
 test "whatever fails, a confirmed reading is kept, and filing again completes the history" {
-  with_station(() => {
+  with_witness(() => {
     simulate(() => {
       _ = tasks.map_index(all_entries.size, i => {
         _ = file("crew-{i}", all_entries[i])
@@ -115,12 +108,12 @@ test "whatever fails, a confirmed reading is kept, and filing again completes th
 
     power_loss()
     start([])
-    expect ask("last", "HISTORY TS-1") == model.history(500, all_entries)
+    expect ask("last", "HISTORY TS-1") == history_of(all_entries)
   })
 }
 
 test "whatever fails as a shutdown takes its snapshot, no reading is lost" {
-  with_station(() => {
+  with_witness(() => {
     // A second crew's failure shares its date with a pass.
     entries = all_entries + [Entry { day: 4, crew: "BO", electrode: "CSE", potential: -849 }]
     for entry in entries { expect file("crew", entry) == "OK stored" }
@@ -129,12 +122,12 @@ test "whatever fails as a shutdown takes its snapshot, no reading is lost" {
       start([])
     })
 
-    expect ask("last", "HISTORY TS-1") == model.history(500, entries)
+    expect ask("last", "HISTORY TS-1") == history_of(entries)
   })
 }
 
 test "however a connection is ended, its client gets just the replies to its requests, in order" {
-  with_station(() => {
+  with_witness(() => {
     var filed = List<Entry>()
     replies = all_entries.map(entry => model.file(edit filed, entry))
     requests = all_entries.map(entry => "FILE TS-1 {entry.words()}\n").join("")
@@ -162,18 +155,14 @@ fn correct_slip(connection: Str, potential: Int) -> Text {
   ask(connection, "CORRECT TS-1 {slip.words()} CSE {potential} KIM Lost sign")
 }
 
-// The history and the audit, once the slip has been corrected.
-fn corrected_records(potential: Int) -> (Text, Text) {
+// The records once the slip has been corrected, without their times.
+fn corrected_records(potential: Int) -> Records {
   line = "TIME KIM {slip.words()} 900 fail corrected CSE {potential} Lost sign"
-  (model.history(500, [Entry { ..slip, potential }]), "OK 1\n{line}\n")
-}
-
-fn records(connection: Str, station: Str = "TS-1") -> (Text, Text) {
-  (ask(connection, "HISTORY {station}"), model.without_times(ask(connection, "AUDIT {station}")))
+  Records { history: history_of([Entry { ..slip, potential }]), audit: "OK 1\n{line}" }
 }
 
 test "when engineers correct one reading at once as its crew retries, just one correction is made" {
-  with_station(() => {
+  with_witness(() => {
     expect file("crew", slip) == "OK stored"
     (first, second, retry, seen) = simulate(
       only: [],
@@ -191,55 +180,53 @@ test "when engineers correct one reading at once as its crew retries, just one c
       (second, -950, first)
     }
 
-    expect winner == "OK corrected {potential} pass compliant\n" and loser == "ERR voided\n"
+    expect winner == "OK corrected {potential} pass compliant" and loser == "ERR voided"
     expect retry is "OK duplicate" | "ERR voided"
-    expect seen == model.history(500, [slip]) or seen == corrected_records(potential).0
-    expect records("last") == corrected_records(potential)
+    expect seen == history_of([slip]) or seen == corrected_records(potential).history
+    expect records("last", "TS-1").without_times() == corrected_records(potential)
   })
 }
 
 test "whatever fails, a correction is whole or not made, and sending it again makes it once" {
-  with_station(() => {
+  with_witness(() => {
     expect file("crew", slip) == "OK stored"
     (reply, _) =
       simulate(() => tasks.all(() => correct_slip("kim", -900), () => file("crew", slip)))
 
-    found = records("after")
+    found = records("after", "TS-1").without_times()
     if reply.starts_with("OK") or found == corrected_records(-900) {
       expect found == corrected_records(-900)
-      expect correct_slip("after", -900) == "OK duplicate compliant\n"
+      expect correct_slip("after", -900) == "OK duplicate compliant"
     } else {
-      expect found == (model.history(500, [slip]), "OK 0\n")
-      expect correct_slip("after", -900) == "OK corrected -900 pass compliant\n"
+      expect found == Records { history: history_of([slip]), audit: "OK 0" }
+      expect correct_slip("after", -900) == "OK corrected -900 pass compliant"
     }
 
     power_loss()
     start([])
-    expect records("last") == corrected_records(-900)
+    expect records("last", "TS-1").without_times() == corrected_records(-900)
   })
 }
 
 test "whatever fails as a shutdown takes its snapshot, a voided reading stays voided" {
-  with_station(() => {
+  with_witness(() => {
     expect file("crew", slip) == "OK stored"
-    expect correct_slip("kim", -900) == "OK corrected -900 pass compliant\n"
+    expect correct_slip("kim", -900) == "OK corrected -900 pass compliant"
     simulate(() => {
       send_sigterm()
       start([])
     })
 
     expect file("last", slip) == "ERR voided"
-    expect records("last") == corrected_records(-900)
+    expect records("last", "TS-1").without_times() == corrected_records(-900)
   })
 }
 
-const unknown: Text = "ERR unknown_station\n"
-
-// The same as `with_station`, once the slip has been filed and corrected.
+// The same as `with_witness`, once the slip has been filed and corrected.
 fn with_corrected_station(scenario: fn()) {
-  with_station(() => {
+  with_witness(() => {
     expect file("crew", slip) == "OK stored"
-    expect correct_slip("kim", -900) == "OK corrected -900 pass compliant\n"
+    expect correct_slip("kim", -900) == "OK corrected -900 pass compliant"
     scenario()
   })
 }
@@ -255,27 +242,28 @@ test "when a station is given two names at once as a crew files, it gets one and
       ),
     )
 
-    expect [first, second].sorted() == [unknown, "OK renamed\n"]
+    expect [first, second].sorted() == ["ERR unknown_station", "OK renamed"]
     expect filing is "OK stored" | "ERR unknown_station"
     var entries: List<Entry> = [Entry { ..slip, potential: -900 }]
     if filing == "OK stored" { entries.push(all_entries[1]) }
 
-    (winner, loser) = if first == unknown { ("B", "A") } else { ("A", "B") }
-    expect records("last", winner) == (model.history(500, entries), corrected_records(-900).1)
-    for name in ["TS-1", loser] { expect records("last", name) == (unknown, unknown) }
+    (winner, loser) = if first == "OK renamed" { ("A", "B") } else { ("B", "A") }
+    expect records("last", winner).without_times()
+      == Records { ..corrected_records(-900), history: history_of(entries) }
+    for name in ["TS-1", loser] { expect records("last", name) == no_station }
   })
 }
 
 test "when two stations are given one name at once, just one gets it, and both keep their records" {
   with_corrected_station(() => {
-    expect ask("setup", "STATION TS-2 7") == "OK added\n"
-    names = ["TS-1", "TS-2"]
-    before = names.map(name => records("setup", name))
+    expect ask("setup", "STATION TS-2 7") == "OK added"
+    names: List<Str> = ["TS-1", "TS-2"]
+    before = all_records("setup", names)
     replies = simulate(only: [], () => tasks.map(names, name => ask(name, "RENAME {name} NEW")))
 
-    expect replies.sorted() == ["ERR name_taken\n", "OK renamed\n"]
+    expect replies.sorted() == ["ERR name_taken", "OK renamed"]
     for i, name in names {
-      expect records("last", if replies[i] == "OK renamed\n" { "NEW" } else { name }) == before[i]
+      expect records("last", if replies[i] == "OK renamed" { "NEW" } else { name }) == before[i]
     }
   })
 }
@@ -290,28 +278,27 @@ test "whatever fails, a station has one of its two names, and the new one if tha
     start([])
 
     kept = corrected_records(-900)
-    gone = (unknown, unknown)
-    found = (records("after"), records("after", "NEW"))
-    if reply.starts_with("OK") or found.0 == gone {
-      expect found == (gone, kept)
-      expect ask("after", "RENAME TS-1 NEW") == unknown
-      expect ask("after", "STATION TS-1 500") == "ERR name_taken\n"
+    found = all_records("after", ["TS-1", "NEW"]).map(each => each.without_times())
+    if reply.starts_with("OK") or found[0] == no_station {
+      expect found == [no_station, kept]
+      expect ask("after", "RENAME TS-1 NEW") == "ERR unknown_station"
+      expect ask("after", "STATION TS-1 500") == "ERR name_taken"
     } else {
-      expect found == (kept, gone)
-      expect ask("after", "RENAME TS-1 NEW") == "OK renamed\n"
+      expect found == [kept, no_station]
+      expect ask("after", "RENAME TS-1 NEW") == "OK renamed"
     }
   })
 }
 
 test "when a station is renamed as another asks for its name, the other never gets it" {
   with_corrected_station(() => {
-    expect ask("setup", "STATION TS-2 7") == "OK added\n"
+    expect ask("setup", "STATION TS-2 7") == "OK added"
     requests = ["RENAME TS-1 NEW", "RENAME TS-2 TS-1", "STATION TS-1 500"]
     replies = simulate(only: [], () => tasks.map_index(3, i => ask("client-{i}", requests[i])))
 
-    expect replies[..2] == ["OK renamed\n", "ERR name_taken\n"]
-    expect replies[2] is "OK unchanged\n" | "ERR name_taken\n"
-    expect records("last") == (unknown, unknown)
+    expect replies[..2] == ["OK renamed", "ERR name_taken"]
+    expect replies[2] is "OK unchanged" | "ERR name_taken"
+    expect records("last", "TS-1") == no_station
   })
 }
 
@@ -327,10 +314,10 @@ test "whatever fails as a shutdown takes its snapshot, a station keeps its new n
       start([])
     })
 
-    expect records("last", "B") == corrected_records(-900)
+    expect records("last", "B").without_times() == corrected_records(-900)
     for name in ["TS-1", "A"] {
-      expect records("last", name) == (unknown, unknown)
-      expect ask("last", "STATION {name} 7") == "ERR name_taken\n"
+      expect records("last", name) == no_station
+      expect ask("last", "STATION {name} 7") == "ERR name_taken"
     }
   })
 }

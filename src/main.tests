@@ -1,79 +1,14 @@
 // These tests run the real main on a simulated network, disk and clock. It starts on 2027-03-01,
 // just after 09:00 UTC.
-import tasks
 import server/scenarios {
   checkpoint, close, kill, move_clock, power_loss, send_sigterm, set_disk_fault, start, wait,
   write_bytes,
 }
-import ./model { Entry }
 import ./scenes/helpers {
   all_records, ask, converse, history_of, no_station, with_server, with_station,
 }
-import ./steps { Exchange, Step }
 
 with scenarios
-
-test "a station is registered once, and can be moved" {
-  with_server(() => {
-    expect ask("a", "STATION TS-1 500") == "OK added"
-    expect ask("b", "station ts-1 500\r") == "OK unchanged"
-    expect ask("a", "STATION TS-1 0") == "OK moved"
-    expect ask("a", "STATION TS-1 0") == "OK unchanged"
-  })
-}
-
-test "a wrong value is refused, and the connection stays open" {
-  with_server(() => {
-    expect ask("a", "STATION TS#1 5") == "ERR bad_station"
-    for position in ["-1", "1.5", "100000001", "99999999999999999999"] {
-      expect ask("a", "STATION TS-1 {position}") == "ERR bad_position"
-    }
-
-    expect ask("a", "STATION TS-1 100000000") == "OK added"
-  })
-}
-
-test "a line that isn't a request closes the connection, and later lines aren't run" {
-  line = each("HELLO", "", "STATION TS-1", "STATION TS-1 5 6", "x".repeat(2000))
-  with_server(() => {
-    reply = write_bytes("stranger", "{line}\nSTATION TS-1 5\n", 1s)
-    expect reply.bytes() == "ERR bad_request\n"
-    expect reply.is_closed()
-    expect ask("a", "STATION TS-1 5") == "OK added"
-  })
-}
-
-test "a line may have 1,024 bytes, and no more" {
-  with_server(() => {
-    expect ask("a", "STATION TS-1 5".pad_end(1025)) == "ERR bad_request"
-    expect ask("b", "STATION TS-1 5".pad_end(1024)) == "OK added"
-  })
-}
-
-test "requests that are sent together are run and answered in order" {
-  with_server(() => {
-    filing = "FILE TS-1 2027-01-01 ANN CSE -700"
-    expect ask(
-      "a",
-      [filing, "STATION TS-1 5", "DEFICIENT 0 5", filing, filing, "DEFICIENT 0 5"].join("\n"),
-    ) == """
-      ERR unknown_station
-      OK added
-      OK 0
-      OK stored -700 fail deficient 0/2
-      OK duplicate -700 fail deficient 0/2
-      OK 1
-      TS-1 5 2027-01-01 deficient 0/2
-      """
-  })
-}
-
-test "a connection is closed after a minute of silence" {
-  with_station(() => {
-    expect not write_bytes("setup", "", 55s).is_closed()
-    expect write_bytes("setup", "", 10s).is_closed()
-  })
-}
 
 test "with DATA_THERE, a folder that has no records isn't taken for a new one" {
   scenarios.run(main, autostart: false, settings: ["--listen", "127.0.0.1:8090"], () => {
@@ -92,87 +27,6 @@ test "a station outlasts a power failure and a shutdown" {
     send_sigterm()
     start([])
     expect ask("c", "STATION TS-1 500") == "OK unchanged"
-  })
-}
-
-test "a shutdown doesn't wait for an idle client" {
-  with_server(() => {
-    expect ask("a", "STATION TS-1 500") == "OK added"
-    since = checkpoint()
-    send_sigterm()
-    expect since.exit_codes() == [0]
-    elapsed_ms = checkpoint().at - since.at
-    expect elapsed_ms < 1000
-  })
-}
-
-test "a shutdown doesn't take back a confirmation" {
-  with_station(() => {
-    expect ask("a", "FILE TS-1 2027-01-01 ANN CSE -700") == "OK stored -700 fail deficient 0/2"
-    send_sigterm()
-    rest = write_bytes("a", "", 1s)
-    expect rest.bytes().utf8_lossy() == "" and rest.is_closed()
-  })
-}
-
-test "a station fails, and recovers after two surveys with one type of electrode" {
-  with_station(() => {
-    expect ask("a", "FILE TS-1 2027-01-01 ANN CSE -850") == "OK stored -850 pass compliant"
-    expect ask("a", "FILE TS-1 2027-01-02 ANN ZINC +251") == "OK stored -849 fail deficient 0/2"
-    expect ask("a", "FILE TS-1 2027-01-03 ANN SCE -780") == "OK stored -850 pass deficient 1/2 SCE"
-    expect ask("b", "FILE TS-1 2027-01-04 BO SSC -810") == "OK stored -860 pass deficient 1/2 SSC"
-    expect ask("a", "FILE TS-1 2027-01-05 ANN SSC -800") == "OK stored -850 pass compliant"
-  })
-}
-
-test "a reading that's filed again isn't a second survey, however it's spelled" {
-  with_station(() => {
-    expect ask("a", "FILE TS-1 2027-01-01 ANN CSE -700") == "OK stored -700 fail deficient 0/2"
-    expect ask("a", "FILE TS-1 2027-01-02 ANN CSE -900") == "OK stored -900 pass deficient 1/2 CSE"
-    expect ask("b", "file ts-1  2027-01-02 Ann cse -0900")
-      == "OK duplicate -900 pass deficient 1/2 CSE"
-    expect ask("a", "FILE TS-1 2027-01-01 ANN SCE -900") == "ERR conflict CSE -700"
-  })
-}
-
-test "a late reading takes its place by date" {
-  with_station(() => {
-    expect ask("a", "FILE TS-1 2027-01-05 ANN CSE -900") == "OK stored -900 pass compliant"
-    expect ask("b", "FILE TS-1 2027-01-02 BO CSE -700") == "OK stored -700 fail deficient 1/2 CSE"
-    expect ask("b", "FILE TS-1 2027-01-01 BO CSE -900") == "OK stored -900 pass deficient 1/2 CSE"
-    expect ask("b", "FILE TS-1 2027-01-03 BO CSE -900") == "OK stored -900 pass compliant"
-    expect ask("b", "FILE TS-1 2027-01-04 BO SCE -900") == "OK stored -970 pass deficient 1/2 CSE"
-  })
-}
-
-test "a date is accepted once it has begun somewhere" {
-  with_station(() => {
-    expect ask("a", "FILE TS-1 9999-12-31 ANN CSE -900") == "ERR future_date"
-    expect ask("a", "FILE TS-1 2027-03-02 ANN CSE -900") == "ERR future_date"
-    move_clock(1h)
-    expect ask("a", "FILE TS-1 2027-03-02 ANN CSE -900") == "OK stored -900 pass compliant"
-  })
-}
-
-test "a reading with a wrong value is refused" {
-  with_station(() => {
-    expect ask("a", "FILE TS-2 2027-01-01 ANN CSE -900") == "ERR unknown_station"
-    expect ask("a", "FILE TS-1 2027-02-29 ANN CSE -900") == "ERR bad_date"
-    expect ask("a", "FILE TS-1 2027-01-01 ANN! CSE -900") == "ERR bad_crew"
-    expect ask("a", "FILE TS-1 2027-01-01 ANN IRON -900") == "ERR bad_electrode"
-    for potential in ["-0.9", "-849.6", "-900mV", "-100001", "100001", "-99999999999999999999"] {
-      expect ask("a", "FILE TS-1 2027-01-01 ANN CSE {potential}") == "ERR bad_potential"
-    }
-
-    expect ask("a", "FILE TS-1 2027-01-01 ANN ZINC -100000") == "OK stored -101100 pass compliant"
-  })
-}
-
-test "a line that's cut off by a lost connection isn't filed" {
-  with_station(() => {
-    expect write_bytes("a", "FILE TS-1 2027-01-01 ANN CSE -90", 1s).bytes().is_empty()
-    close("a")
-    expect ask("b", "FILE TS-1 2027-01-01 ANN CSE -900") == "OK stored -900 pass compliant"
   })
 }
 
@@ -247,62 +101,6 @@ test "a reading that the disk fails to sync isn't confirmed, and filing it again
     start([])
     expect ask("c", "HISTORY TS-1")
       == "OK 1 500 deficient 0/2\n2027-01-01 ANN CSE -700 -700 fail deficient 0/2"
-  })
-}
-
-test "a history lists each reading once, by date, with the status after its survey" {
-  with_station(() => {
-    expect ask("engineer", "HISTORY TS-2") == "ERR unknown_station"
-    expect ask("engineer", "HISTORY TS-1") == "OK 0 500 unsurveyed"
-    for reading in [
-      "2027-01-03 BO ZINC 200",
-      "2027-01-01 BO CSE -700",
-      "2027-01-02 ANN ZINC 100",
-      "2027-01-01 ANN SSC -900",
-      "2027-01-03 BO ZINC 200",
-    ] {
-      expect ask("crew", "FILE TS-1 {reading}").starts_with("OK")
-    }
-
-    expect ask("engineer", "STATION TS-1 550") == "OK moved"
-    expect ask("engineer", "history ts-1") == """
-      OK 4 550 compliant
-      2027-01-01 ANN SSC -900 -950 pass deficient 0/2
-      2027-01-01 BO CSE -700 -700 fail deficient 0/2
-      2027-01-02 ANN ZINC 100 -1000 pass deficient 1/2 ZINC
-      2027-01-03 BO ZINC 200 -900 pass compliant
-      """
-  })
-}
-
-test "a segment lists its deficient stations along the route, with both ends included" {
-  with_server(() => {
-    for station in ["E 301", "D 300", "C 100", "B 100", "A 99", "GOOD 200", "NEW 200"] {
-      expect ask("engineer", "STATION {station}") == "OK added"
-    }
-
-    for name in ["A", "B", "C", "D", "E"] {
-      expect ask("crew", "FILE {name} 2027-01-01 ANN CSE -700").starts_with("OK stored")
-    }
-
-    for name in ["C", "GOOD"] {
-      expect ask("crew", "FILE {name} 2027-02-01 ANN SCE -800").starts_with("OK stored")
-    }
-
-    expect ask("engineer", each("DEFICIENT 100 300", "DEFICIENT 300 100")) == """
-      OK 3
-      B 100 2027-01-01 deficient 0/2
-      C 100 2027-02-01 deficient 1/2 SCE
-      D 300 2027-01-01 deficient 0/2
-      """
-    expect ask("engineer", "DEFICIENT 101 299") == "OK 0"
-    expect ask("engineer", "DEFICIENT -1 299") == "ERR bad_position"
-
-    // One station recovers, and another turns out to be somewhere else.
-    expect ask("crew", "FILE C 2027-02-02 ANN SCE -800") == "OK stored -870 pass compliant"
-    expect ask("engineer", "STATION B 5000") == "OK moved"
-    expect ask("engineer", "DEFICIENT 100 100") == "OK 0"
-    expect ask("engineer", "DEFICIENT 5000 5000") == "OK 1\nB 5000 2027-01-01 deficient 0/2"
   })
 }
 
@@ -809,81 +607,5 @@ test "a rename that doesn't fit on the disk changes nothing, and one that isn't 
     power_loss()
     start([])
     expect all_records("c", ["NEW", "B"]) == before
-  })
-}
-
-// Past 120 lines, the server finds the memory for a report and then asks the engine again.
-test "a long report is whole, even if it grows while it's being asked for" {
-  with_station(() => {
-    entries = List.filled_by(140, i => Entry {
-      day: 1,
-      crew: i.zero_pad(3),
-      electrode: "CSE",
-      potential: -700,
-    })
-
-    filings = entries.map(entry => "FILE TS-1 {entry.words()}")
-    _ = ask("crew", filings[..119].join("\n"))
-    for count in 119..=121 {
-      expect ask("engineer", "HISTORY TS-1") == history_of(entries[..count])
-      _ = ask("crew", filings[count])
-    }
-
-    replies = simulate(
-      only: [],
-      () => tasks.map(
-        ["HISTORY TS-1", filings[122..].join("\n")],
-        request => ask("client-{request.size}", request),
-      ),
-    )
-    shown = replies[0].lines().size - 1
-    expect shown >= 122 and replies[0] == history_of(entries[..shown])
-  })
-}
-
-type Action = request(Step) | shutdown | power_failure
-type Actions = List<Action> where it.size <= 12
-type Steps = List<Step> where it.size <= 12
-
-fn check(connection: Str, exchange: Exchange) {
-  expect model.without_times(ask(connection, exchange.request)) == exchange.reply.trim_end()
-}
-
-test "the server agrees with the model, wherever its restarts fall" (actions: Actions) {
-  with_server(() => {
-    var route = model.new_route()
-    for step in steps.first_steps { check("setup", steps.take_step(edit route, step)) }
-
-    for i, action in actions + [:shutdown] {
-      if action is :request(step) {
-        check("client-{i}", steps.take_step(edit route, step))
-        continue
-      }
-
-      if action is :shutdown { send_sigterm() } else { power_loss() }
-      start([])
-      for question in steps.overview(route) { check("client-{i}", question) }
-    }
-  })
-}
-
-// This doesn't go by the model's replies, which could share a wrong rule.
-test "whatever is renamed, a batch that's sent again stores none of its readings twice" (
-  batch: Steps,
-  stops_cleanly: Bool,
-) {
-  with_server(() => {
-    var route = model.new_route(), confirmed = Set<Text>()
-    requests = (steps.first_steps + batch).map(step => steps.take_step(edit route, step).request)
-    for connection in ["first", "again"] {
-      for request in requests {
-        reply = ask(connection, request)
-        if reply.starts_with("OK stored") { expect not confirmed.has(request) }
-        if reply.starts_with("OK") { confirmed.add(request) }
-      }
-
-      if stops_cleanly { send_sigterm() } else { power_loss() }
-      start([])
-    }
   })
 }

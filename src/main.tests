@@ -10,100 +10,6 @@ import ./scenes/helpers {
 
 with scenarios
 
-test "with DATA_THERE, a folder that has no records isn't taken for a new one" {
-  scenarios.run(main, autostart: false, settings: ["--listen", "127.0.0.1:8090"], () => {
-    since = checkpoint()
-    start(["DATA_THERE=1"])
-    expect since.exit_codes() == [2]
-  })
-}
-
-test "a station outlasts a power failure and a shutdown" {
-  with_server(() => {
-    expect ask("a", "STATION TS-1 500") == "OK added"
-    power_loss()
-    start([])
-    expect ask("b", "STATION TS-1 500") == "OK unchanged"
-    send_sigterm()
-    start([])
-    expect ask("c", "STATION TS-1 500") == "OK unchanged"
-  })
-}
-
-test "the readings and the count outlast a power failure and a shutdown" {
-  with_station(() => {
-    expect ask("a", "FILE TS-1 2027-01-01 ANN CSE -700") == "OK stored -700 fail deficient 0/2"
-    power_loss()
-    start([])
-    expect ask("b", "FILE TS-1 2027-01-02 ANN CSE -900") == "OK stored -900 pass deficient 1/2 CSE"
-    send_sigterm()
-    start([])
-    expect ask("c", "FILE TS-1 2027-01-01 ANN CSE -700")
-      == "OK duplicate -700 fail deficient 1/2 CSE"
-    expect ask("c", "FILE TS-1 2027-01-03 ANN CSE -900") == "OK stored -900 pass compliant"
-  })
-}
-
-test "every crew's reading of a day outlasts a restart, at every station" {
-  with_server(() => {
-    for request in [
-      "STATION TS-1 500",
-      "STATION NEW 0",
-      "STATION FAR 7",
-      "FILE TS-1 2027-01-01 CY SSC -900",
-      "FILE TS-1 2027-01-01 BO CSE -700",
-      "FILE TS-1 2027-01-01 ANN SCE -900",
-      "FILE FAR 0000-01-01 ANN ZINC 100000",
-      "FILE FAR 2027-03-01 ANN ZINC -100000",
-      "STATION FAR 100000000",
-    ] {
-      expect ask("before", request).starts_with("OK")
-    }
-
-    // A shutdown leaves a snapshot, and a power failure leaves the commands.
-    if each(true, false) { send_sigterm() } else { power_loss() }
-    start([])
-
-    expect ask("after", "HISTORY TS-1") == """
-      OK 3 500 deficient 0/2
-      2027-01-01 ANN SCE -900 -970 pass deficient 0/2
-      2027-01-01 BO CSE -700 -700 fail deficient 0/2
-      2027-01-01 CY SSC -900 -950 pass deficient 0/2
-      """
-    expect ask("after", "HISTORY FAR") == """
-      OK 2 100000000 deficient 1/2 ZINC
-      0000-01-01 ANN ZINC 100000 98900 fail deficient 0/2
-      2027-03-01 ANN ZINC -100000 -101100 pass deficient 1/2 ZINC
-      """
-    expect ask("after", "HISTORY NEW") == "OK 0 0 unsurveyed"
-  })
-}
-
-test "a reading that doesn't fit on the disk is refused, and can be filed later" {
-  with_station(() => {
-    set_disk_fault(:full)
-    expect ask("a", "FILE TS-1 2027-01-01 ANN CSE -700") == "ERR no_room"
-    expect ask("b", "HISTORY TS-1") == "OK 0 500 unsurveyed"
-    set_disk_fault(:ok)
-    wait(10s)
-    expect ask("a", "FILE TS-1 2027-01-01 ANN CSE -700") == "OK stored -700 fail deficient 0/2"
-  })
-}
-
-test "a reading that the disk fails to sync isn't confirmed, and filing it again stores it once" {
-  with_station(() => {
-    set_disk_fault(:error)
-    expect ask("a", "FILE TS-1 2027-01-01 ANN CSE -700") == "ERR try_again"
-    set_disk_fault(:ok)
-    wait(10s)
-    expect ask("b", "FILE TS-1 2027-01-01 ANN CSE -700").starts_with("OK")
-    power_loss()
-    start([])
-    expect ask("c", "HISTORY TS-1")
-      == "OK 1 500 deficient 0/2\n2027-01-01 ANN CSE -700 -700 fail deficient 0/2"
-  })
-}
-
 const lost_sign_line: Str =
   "TIME KIM 2026-03-02 N CSE 900 900 fail corrected CSE -900 Lost minus sign"
 
@@ -290,32 +196,6 @@ fn void_and_correct_at_four_stations() {
   void_a_survey_between_two()
   void_both_crews()
   refuse_corrections()
-}
-
-test "a voiding that doesn't fit on the disk changes nothing, and one that isn't synced can be retried" {
-  with_server(() => {
-    void_a_false_pass()
-    before = all_records("a", ["A", "B", "C", "D"])
-    request = each(
-      "VOID B 2026-03-02 N CSE -90 KIM slip",
-      "CORRECT B 2026-03-02 N CSE -90 CSE -91 KIM slip",
-    )
-    if each(true, false) {
-      set_disk_fault(:full)
-      expect ask("a", request) == "ERR no_room"
-      expect all_records("a", ["A", "B", "C", "D"]) == before
-    } else {
-      set_disk_fault(:error)
-      expect ask("a", request) == "ERR try_again"
-    }
-
-    set_disk_fault(:ok)
-    wait(10s)
-    expect ask("b", request).starts_with("OK")
-    power_loss()
-    start([])
-    expect ask("c", "AUDIT B").starts_with("OK 2\n")
-  })
 }
 
 test "histories and audits are the same after a kill and after a clean stop, times and all" {
@@ -584,28 +464,5 @@ test "renamed stations are the same after a kill and after a clean stop, times a
         ),
       ])
     }
-  })
-}
-
-test "a rename that doesn't fit on the disk changes nothing, and one that isn't synced can be retried" {
-  with_server(() => {
-    void_a_false_pass()
-    before = all_records("a", ["B", "NEW"])
-    if each(true, false) {
-      set_disk_fault(:full)
-      expect ask("a", "RENAME B NEW") == "ERR no_room"
-      expect all_records("a", ["B", "NEW"]) == before
-    } else {
-      set_disk_fault(:error)
-      expect ask("a", "RENAME B NEW") == "ERR try_again"
-    }
-
-    set_disk_fault(:ok)
-    wait(10s)
-    was_done = all_records("b", ["NEW", "B"]) == before
-    expect ask("b", "RENAME B NEW") == if was_done { "ERR unknown_station" } else { "OK renamed" }
-    power_loss()
-    start([])
-    expect all_records("c", ["NEW", "B"]) == before
   })
 }

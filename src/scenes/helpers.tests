@@ -1,6 +1,6 @@
 // What the scenes share. A scene runs the real main on a simulated network, disk and clock. It
 // starts on 2027-03-01, just after 09:00 UTC.
-import server/scenarios { write_bytes }
+import server/scenarios { kill, send_sigterm, start, wait, write_bytes }
 import ../main
 import ../model { Entry }
 
@@ -32,6 +32,17 @@ pub fn ask(connection: Str, request: Str) -> Text {
 pub fn converse(connection: Str, exchanges: [(Str, Str)]) {
   for (request, reply) in exchanges {
     expect model.without_times(ask(connection, request)).replace("\n", " | ") == reply
+  }
+}
+
+// Kills the server and starts it, and then stops it cleanly and starts it. So the first start runs
+// the logged commands, and the second loads a snapshot. After each, `check` gets a new connection.
+pub fn after_each_restart(check: fn(Str)) {
+  for ending in ["kill", "stop"] {
+    if ending == "kill" { kill() } else { send_sigterm() }
+    wait(5s)  // If a start took an audit's times from the clock, they would now differ.
+    start([])
+    check(ending)
   }
 }
 

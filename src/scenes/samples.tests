@@ -20,7 +20,7 @@ pub const station_b: List<Str> = [
 ]
 
 // C is at 300 m and `compliant`, since the survey between its two passes was voided.
-pub const station_c: List<Str> = [
+const station_c: List<Str> = [
   "STATION C 300",
   "FILE C 2026-01-05 N CSE -700",
   "FILE C 2026-02-02 N CSE -900",

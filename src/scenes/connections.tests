@@ -1,6 +1,7 @@
 // How lines are read, and when a connection ends.
 import server/scenarios { checkpoint, close, send_sigterm, write_bytes }
 import ./helpers { ask, with_server, with_station }
+import ./samples { with_setup }
 
 with scenarios
 
@@ -22,6 +23,17 @@ test "a line that isn't a request closes the connection, and later lines aren't 
     expect reply.bytes() == "ERR bad_request\n"
     expect reply.is_closed()
     expect ask("a", "STATION TS-1 5") == "OK added"
+  })
+}
+
+test "a blank line ends a batch, and only the readings before it are filed" {
+  with_setup(["STATION R3 5300"], () => {
+    batch = "FILE R3 2024-05-20 N CSE -700\n\nFILE R3 2024-06-17 N CSE -900\n"
+    reply = write_bytes("crew", batch, 1s)
+    expect reply.bytes() == "OK stored -700 fail deficient 0/2\nERR bad_request\n"
+    expect reply.is_closed()
+    expect ask("engineer", "HISTORY R3")
+      == "OK 1 5300 deficient 0/2\n2024-05-20 N CSE -700 -700 fail deficient 0/2"
   })
 }
 

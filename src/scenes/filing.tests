@@ -1,6 +1,6 @@
 // STATION and FILE.
 import server/scenarios { move_clock }
-import ./helpers { ask, with_server, with_station }
+import ./helpers { ask, converse, with_server, with_station }
 
 with scenarios
 
@@ -64,4 +64,26 @@ test "a reading with a wrong value is refused" {
 
     expect ask("a", "FILE TS-1 2027-01-01 ANN ZINC -100000") == "OK stored -101100 pass compliant"
   })
+}
+
+test "FILE blames its first wrong value, before it looks for the station" {
+  with_server(() => converse("a", [
+    ("FILE Z! 2026-02-30 N! IRON x", "ERR bad_station"),
+    ("FILE Z 2026-02-30 N! IRON x", "ERR bad_date"),
+    ("FILE Z 9999-01-01 N! IRON x", "ERR bad_crew"),
+    ("FILE Z 9999-01-01 N IRON x", "ERR bad_electrode"),
+    ("FILE Z 9999-01-01 N CSE x", "ERR bad_potential"),
+    ("FILE Z 9999-01-01 N CSE -900", "ERR unknown_station"),
+  ]))
+}
+
+test "a second crew's pass with another electrode takes back that day's recovery" {
+  with_server(() => converse("a", [
+    ("STATION R1 5100", "OK added"),
+    ("FILE R1 2024-01-08 N CSE -849", "OK stored -849 fail deficient 0/2"),
+    ("FILE R1 2024-02-29 N CSE -850", "OK stored -850 pass deficient 1/2 CSE"),
+    ("FILE R1 2024-03-25 N CSE -900", "OK stored -900 pass compliant"),
+    ("FILE R1 2024-03-25 S SSC -850", "OK stored -900 pass deficient 0/2"),
+    ("DEFICIENT 6000 5000", "OK 1 | R1 5100 2024-03-25 deficient 0/2"),
+  ]))
 }

@@ -3,7 +3,7 @@ import server/scenarios { write_bytes }
 import ./helpers {
   after_each_restart, all_records, ask, converse, no_station, records, with_server, with_station,
 }
-import ./samples { four_names, four_stations, station_b, with_setup }
+import ./samples { four_names, four_stations, station_b, station_r1, with_setup }
 
 with scenarios
 
@@ -143,6 +143,19 @@ test "a line's tags can't be shifted along or swapped" {
     expect all_records("a", ["A", "B", "F", "E"]) == before
     expect all_records("a", ["C", "D"]) == [no_station, no_station]
   })
+}
+
+test "an old name is closed to every request, but is free for a crew or an engineer" {
+  correction = "CORRECT R1 2024-02-29 N CSE -850 ZINC 250 KIM Wrong column"
+  with_setup(station_r1 + [correction], () => converse("a", [
+    ("RENAME R1 R2", "OK renamed"),
+    (correction, "ERR unknown_station"),
+    ("AUDIT R1", "ERR unknown_station"),
+    ("RENAME R1 R3", "ERR unknown_station"),
+    ("STATION R3 5300", "OK added"),  // The refused rename didn't take up its new name.
+    ("FILE R3 2024-04-22 R1 SCE -779", "OK stored -849 fail deficient 0/2"),
+    ("VOID R3 2024-04-22 R1 SCE -779 R1 Dry electrode", "OK voided unsurveyed"),
+  ]))
 }
 
 const p1_listing: Str = "OK 1 | P1 2100 2026-03-02 deficient 0/2"

@@ -41,6 +41,15 @@ pub const station_d: List<Str> = [
 pub const four_stations: List<Str> = station_a + station_b + station_c + station_d
 pub const four_names: List<Str> = ["A", "B", "C", "D"]
 
+// R1 is at 5,100 m and `deficient 0/2`, since its last survey passed with two types of electrode.
+pub const station_r1: List<Str> = [
+  "STATION R1 5100",
+  "FILE R1 2024-01-08 N CSE -849",
+  "FILE R1 2024-02-29 N CSE -850",
+  "FILE R1 2024-03-25 N CSE -900",
+  "FILE R1 2024-03-25 S SSC -850",
+]
+
 // Runs a scene on a server that has carried out these requests.
 pub fn with_setup(requests: [Str], scenario: fn()) {
   with_server(() => {

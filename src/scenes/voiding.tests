@@ -1,7 +1,9 @@
 // VOID, CORRECT and AUDIT.
 import server/scenarios { move_clock }
 import ./helpers { after_each_restart, all_records, ask, converse, with_server }
-import ./samples { four_names, four_stations, station_a, station_b, station_d, with_setup }
+import ./samples {
+  four_names, four_stations, station_a, station_b, station_d, station_r1, with_setup,
+}
 
 with scenarios
 
@@ -29,6 +31,28 @@ test "a correction stands like a filed reading, and no retry undoes it" {
       ("AUDIT A", "OK 2 | {first_line} | {second_line}"),
     ])
   })
+}
+
+test "a correction that keeps the converted potential can still change the status, by its electrode" {
+  history = [
+    "OK 4 5100 deficient 1/2 CSE",
+    "2024-01-08 N CSE -849 -849 fail deficient 0/2",
+    "2024-02-29 N ZINC 250 -850 pass deficient 1/2 ZINC",
+    "2024-03-25 N CSE -900 -900 pass deficient 1/2 CSE",
+    "2024-03-25 S CSE -900 -900 pass deficient 1/2 CSE",
+  ].join(" | ")
+
+  with_setup(station_r1, () => converse("a", [
+    (
+      "CORRECT R1 2024-03-25 S SSC -850 CSE -900 KIM Wrong column",
+      "OK corrected -900 pass compliant",
+    ),
+    (
+      "CORRECT R1 2024-02-29 N CSE -850 ZINC 250 KIM Wrong column",
+      "OK corrected -850 pass deficient 1/2 CSE",
+    ),
+    ("HISTORY R1", history),
+  ]))
 }
 
 test "voiding a false pass makes the station that it cleared deficient again" {

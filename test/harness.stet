@@ -1,7 +1,8 @@
-// What the scripts share: a way to start the built server, and a client for it. The test runner
-// sets PROGRAM.
+// What the scripts share: ways to start and stop the built server, and clients for it. The test
+// runner sets PROGRAM and PORT.
 import exec
 import net
+import settings
 import streams
 import tasks
 import time
@@ -39,13 +40,13 @@ pub fn Client.check(edit self, request: Str, expected: Str) {
 // Many connections, whose requests share the server's waits for its disk.
 pub type Crews { clients: List<Client> }
 
-pub fn Crews.new(port: net.Port) -> Crews {
-  Crews { clients: List.filled_by(50, _ => Client(port)) }
+pub fn Crews.new(port: net.Port, count: Int = 50) -> Crews {
+  Crews { clients: List.filled_by(count, _ => Client(port)) }
 }
 
-// Sends the commands, roughly in order, and returns how many got `OK`. The others have to get
-// `ERR no_room`.
-pub fn Crews.send(edit self, commands: [Text]) -> Int {
+// Sends the commands, roughly in order, and returns how many got a reply that starts with
+// `confirmation`. The others have to get `ERR no_room`.
+pub fn Crews.send(edit self, commands: [Text], confirmation: Str = "OK") -> Int {
   step = @clients.size
   for first, edit client in @clients {
     var lines = ""
@@ -56,7 +57,7 @@ pub fn Crews.send(edit self, commands: [Text]) -> Int {
   var confirmed = 0
   for at, command in commands {
     reply = @clients[at % step].next_line()
-    if reply.starts_with("OK") {
+    if reply.starts_with(confirmation) {
       confirmed += 1
     } else if reply != "ERR no_room" {
       panic("\"{command}\" got \"{reply}\"")
@@ -66,8 +67,10 @@ pub fn Crews.send(edit self, commands: [Text]) -> Int {
   confirmed
 }
 
-pub fn Crews.send_all(edit self, commands: [Text]) {
-  if @send(commands) < commands.size { panic("no room for \"{commands[0]}\" or those after it") }
+pub fn Crews.send_all(edit self, commands: [Text], confirmation: Str = "OK") {
+  if @send(commands, confirmation) < commands.size {
+    panic("no room for \"{commands[0]}\" or those after it")
+  }
 }
 
 pub fn registrations(first: Int, end: Int) -> List<Text> {
@@ -86,28 +89,37 @@ pub fn file_surveys(port: net.Port, station_count: Int, day_count: Int, potentia
 }
 
 // Returns a name of the greatest length.
-pub fn name(number: Int) -> Text { number.zero_pad(64) }
+pub fn long_name(number: Int) -> Text { number.zero_pad(64) }
 
 pub fn date(day: Int) -> time.Date { time.Date.from_day_number(day) }
 
 pub const longest_reason: Text = "x".repeat(200)
 
-// Leaves a station with `count` of the longest audit lines and no standing reading. Each of 200
-// crews has one reading corrected again and again, and then voided.
-pub fn give_long_audit(port: net.Port, station: Str, count: Int) {
-  _ = tasks.map_index(200, crew => {
-    var client = Client(port)
-    reading = "{station} {date(0)} {name(crew)} ZINC"
-    signature = "{name(crew)} {longest_reason}"
-    last = -100_000 + count / 200 - 1
-    client.check("FILE {reading} -100000", "OK stored")
-    for potential in -100_000..last {
-      client.check("CORRECT {reading} {potential} ZINC {potential + 1} {signature}", "OK corrected")
-    }
+// Leaves a station with `count` of the longest audit lines and no standing reading. Each crew has
+// one reading corrected again and again, and then voided, so their number has to divide `count`.
+pub fn Crews.give_long_audit(edit self, station: Str, count: Int) {
+  require count % @clients.size == 0
 
-    client.check("VOID {reading} {last} {signature}", "OK voided")
-  })
+  names = List.filled_by(@clients.size, long_name)
+  taken = "{station} {date(0)}"
+  last = -100_000 + count / names.size - 1
+  @send_all(names.map(crew => "FILE {taken} {crew} ZINC -100000"), "OK stored")
+  for potential in -100_000..last {
+    change = "ZINC {potential} ZINC {potential + 1}"
+    @send_all(
+      names.map(crew => "CORRECT {taken} {crew} {change} {crew} {longest_reason}"),
+      "OK corrected",
+    )
+  }
+
+  @send_all(
+    names.map(crew => "VOID {taken} {crew} ZINC {last} {crew} {longest_reason}"),
+    "OK voided",
+  )
 }
+
+// A script may use the next few ports as well.
+pub fn first_port() -> net.Port { settings.port("PORT") else panic("PORT isn't set") }
 
 // Each port has its own records, so that a script can run several servers.
 pub fn folder(port: net.Port) -> Path { "data-{port}" }
@@ -118,12 +130,12 @@ pub fn memory_limit(size: Setting) -> List<exec.EnvVar> {
 
 pub fn start_server(
   port: net.Port,
-  settings: List<exec.EnvVar> = [],
+  variables: List<exec.EnvVar> = [],
   limits: List<exec.ResourceLimit> = [],
 ) -> exec.Child {
   program = Env.get("PROGRAM") else panic("PROGRAM isn't set")
   command = exec.any_program(program, ["--listen", "127.0.0.1:{port}", "--data", "{folder(port)}"])
-  start = exec.Start { output: :pipe, error: :inherit, settings, limits }
+  start = exec.Start { output: :pipe, error: :inherit, settings: variables, limits }
   :started(server) = exec.start(command, start) else panic("the server didn't start")
   if Exec.stream(server, :output)?.next() is none { panic("the server didn't start") }
   server
@@ -131,4 +143,17 @@ pub fn start_server(
 
 pub fn stop_cleanly(take server: exec.Child) {
   if exec.stop(server, :term, 60s) is not :exited(0) { panic("the server didn't stop cleanly") }
+}
+
+pub fn kill(take server: exec.Child) { _ = exec.stop(server, :kill, 10s) }
+
+// Kills the server, and runs `check` after each of two starts. The first replays the log, and the
+// second loads a snapshot of everything.
+pub fn after_each_restart<E>(port: net.Port, take running: exec.Child, check: fn() fails E) {
+  kill(running)
+  for _ in 0..2 {
+    server = start_server(port)
+    check()
+    stop_cleanly(server)
+  }
 }

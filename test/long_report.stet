@@ -1,9 +1,7 @@
-// Asks the built server for a report that its memory has no room for. The test runner sets PROGRAM
-// and PORT.
+// Asks the built server for a report that its memory has no room for.
 import net
-import settings
 import ./harness {
-  Client, Crews, date, file_surveys, memory_limit, start_server, stop_cleanly, survey,
+  Client, Crews, date, file_surveys, first_port, memory_limit, start_server, stop_cleanly, survey,
 }
 
 const station_count = 40_000
@@ -17,7 +15,7 @@ fn check_listing(port: net.Port, last: Int, day: Int) {
 }
 
 fn main() {
-  port = settings.port("PORT") else panic("PORT isn't set")
+  port = first_port()
   server = start_server(port, memory_limit("64M"))
   file_surveys(port, station_count, 5, potential: -700)
   check_listing(port, 100_000, 4)

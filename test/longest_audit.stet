@@ -1,25 +1,19 @@
 // Voids and corrects readings at full stations on the built server, and checks the longest audit
-// before and after a rename and each kind of restart. The test runner sets PROGRAM and PORT.
-import exec
+// before and after a rename and each kind of restart.
 import net
-import settings
-import tasks
-import ./harness { Client, give_long_audit, longest_reason, start_server, stop_cleanly }
+import ./harness { Client, Crews, after_each_restart, first_port, longest_reason, start_server }
 
 const reading_count = 20_000
-const connection_count = 200
+const crew_count = 200
 
-// Station E gets a pass from each of 20,000 crews, and the first is then voided.
+// Station E gets a pass under each of 20,000 crews' names, and the first is then voided.
 fn void_at_full_station(port: net.Port) {
-  var client = Client(port)
+  var client = Client(port), crews = Crews(port, crew_count)
   client.check("STATION E 0", "OK added")
-  _ = tasks.map_index(connection_count, first => {
-    var crews = Client(port)
-    for crew in first + 1..=reading_count by connection_count {
-      crews.check("FILE E 2026-01-05 C{crew} CSE -900", "OK stored")
-    }
-  })
-
+  crews.send_all(
+    List.filled_by(reading_count, i => "FILE E 2026-01-05 C{i + 1} CSE -900"),
+    "OK stored",
+  )
   client.check("CORRECT E 2026-01-05 C1 CSE -900 CSE -800 KIM slip", "ERR too_many_readings")
   client.check("VOID E 2026-01-05 C1 CSE -900 KIM slip", "OK voided compliant")
 }
@@ -42,24 +36,20 @@ fn check_full(port: net.Port, surveyed: Str, audited: Str) -> List<Text> {
 }
 
 fn main() {
-  port = settings.port("PORT") else panic("PORT isn't set")
-  first = start_server(port)
+  port = first_port()
+  server = start_server(port)
   void_at_full_station(port)
-  var client = Client(port)
+  var client = Client(port), crews = Crews(port, crew_count)
   client.check("STATION F 0", "OK added")
-  give_long_audit(port, "F", reading_count)
+  crews.give_long_audit("F", reading_count)
   audit = check_full(port, "E", "F")
 
   client.check("RENAME E TS-30", "OK renamed")
   client.check("FILE TS-30 2026-02-02 N CSE -900", "ERR too_many_readings")
   client.check("RENAME F TS-31", "OK renamed")
   if check_full(port, "TS-30", "TS-31") != audit { panic("a rename changed the audit") }
-  _ = exec.stop(first, :kill, 10s)
 
-  // The first of these starts replays the log, and the second loads a snapshot of everything.
-  for _ in 0..2 {
-    server = start_server(port)
+  after_each_restart(port, server, () => {
     if check_full(port, "TS-30", "TS-31") != audit { panic("a restart changed the audit") }
-    stop_cleanly(server)
-  }
+  })
 }

@@ -1,12 +1,10 @@
 // Checks that a server whose records nearly fill its memory goes on answering, and keeps its room.
-// The test runner sets PROGRAM and PORT.
 import exec
 import io
 import net
-import settings
 import ./harness {
-  Client, Crews, date, file_surveys, folder, memory_limit, registrations, start_server,
-  stop_cleanly, survey,
+  Client, Crews, date, file_surveys, first_port, folder, kill, memory_limit, registrations,
+  start_server, stop_cleanly, survey,
 }
 
 fn check_answers(port: net.Port, day_count: Int) {
@@ -23,7 +21,7 @@ fn crash_and_fail_a_write(port: net.Port) {
   var server = start_server(port, memory_limit("64M"))
   file_surveys(port, 3000, 120)
   for _ in 0..2 {
-    _ = exec.stop(server, :kill, 10s)
+    kill(server)
     server = start_server(port, memory_limit("64M"))
     check_answers(port, 120)
     var client = Client(port)
@@ -31,7 +29,7 @@ fn crash_and_fail_a_write(port: net.Port) {
   }
 
   // The engine undoes a failed write by loading its log again.
-  _ = exec.stop(server, :kill, 10s)
+  kill(server)
   sizes = io.list_names(folder(port)).map(file => io.read("{folder(port)}/{file}").size)
   size = sizes.max() else panic("there are no records")
   no_growth = exec.ResourceLimit { resource: :file_size, soft: size, hard: size }
@@ -45,7 +43,7 @@ fn crash_and_fail_a_write(port: net.Port) {
   }
 
   check_answers(port, 120)
-  _ = exec.stop(server, :kill, 10s)
+  kill(server)
 }
 
 // Returns how many more stations fit.
@@ -93,7 +91,7 @@ fn room_after_renames(port: net.Port, restarts: Bool) -> Int {
 }
 
 fn main() {
-  port = settings.port("PORT") else panic("PORT isn't set")
+  port = first_port()
   crash_and_fail_a_write(port)
   if register_until_full(port + 1, 5600) < 70_000 { panic("too few stations fit") }
   if register_until_full(port + 2, 6400) == 100_000 - 6400 { panic("the memory never filled") }

@@ -1,14 +1,15 @@
 // Fills the built server's memory with each kind of record, in drawn amounts and orders. With a
 // restart on the way it has to hold about as much as without, and once it's full it has to answer
-// after a crash. The test runner sets PROGRAM and PORT. Set SEED to draw other workloads.
+// after a crash. Set SEED to draw other workloads.
 import exec
 import io
 import net
 import random
-import settings
 import tasks
 import unix
-import ./harness { Client, Crews, date, folder, memory_limit, registrations, start_server }
+import ./harness {
+  Client, Crews, date, first_port, folder, kill, memory_limit, registrations, start_server,
+}
 
 type Growth = surveys | crews | corrections | names | stations
 
@@ -35,7 +36,8 @@ fn Workload.new(mostly: Growth, order: Order, seed: Int) -> Workload {
   Workload { mostly, order, rng, route }
 }
 
-fn name(station: Int, renames: Int) -> Text {
+// Returns a station's name once it has been renamed that many times.
+fn name_after(station: Int, renames: Int) -> Text {
   if renames == 0 { "TS-{station}" } else { "TS-{station}/{renames}" }
 }
 
@@ -46,7 +48,7 @@ fn Workload.next_round(edit self) -> List<Text> {
   }
 
   if @order is :new_routes { @rng.shuffle(edit @route) }
-  names = @route.map(station => name(station, @renames))
+  names = @route.map(station => name_after(station, @renames))
   if @day == 0 {
     @day = 1
     return names.map(each => "FILE {each} {date(0)} N CSE 0")
@@ -69,7 +71,9 @@ fn Workload.next_round(edit self) -> List<Text> {
     }
     :names => {
       @renames += 1
-      @route.map(station => "RENAME {name(station, @renames - 1)} {name(station, @renames)}")
+      @route.map(
+        station => "RENAME {name_after(station, @renames - 1)} {name_after(station, @renames)}"
+      )
     }
     :stations => {
       @station_count += @route.size
@@ -96,11 +100,11 @@ fn start(port: net.Port) -> exec.Child { start_server(port, memory_limit("24M"))
 
 // Removes the records too.
 fn check_after_a_crash(port: net.Port, take full: exec.Child) {
-  _ = exec.stop(full, :kill, 10s)
+  kill(full)
   server = start(port)
   var client = Client(port)
   client.check("DEFICIENT 100000000 100000000", "OK 0")
-  _ = exec.stop(server, :kill, 10s)
+  kill(server)
   for file in io.list_names(folder(port)) { io.remove("{folder(port)}/{file}") }
 }
 
@@ -124,7 +128,7 @@ fn check_room(port: net.Port, drawn: Workload, ending: unix.SignalKind) {
 }
 
 fn main() {
-  port = settings.port("PORT") else panic("PORT isn't set")
+  port = first_port()
   seed = Env.get("SEED")?.to_int() else 0
   _ = tasks.map_index(Order.all.size, i => {
     var rng = random.stream(seed, i)

@@ -26,7 +26,7 @@ fn fill(port: net.Port) {
   crews.send_all(List.filled_by(reading_count, day => failure(0, day)), "OK stored")
 
   for station in ["SPARE", "SHORT", "LAST"] { client.check("STATION {station} 0", "OK added") }
-  client.check("FILE SPARE {date(0)} N CSE 0", "OK stored")
+  client.check("FILE SPARE {date(0)} N CSE 0", "OK stored 0 fail deficient 0/2")
   crews.give_long_audit("SHORT", short_audit_size)
   crews.give_long_audit("LAST", reading_count)
 
@@ -51,8 +51,8 @@ fn correct_until_full(edit client: Client) {
     reading = "{date(0)} N CSE {potential}"
     reply = client.ask("CORRECT SPARE {reading} CSE {potential + 1} KIM {longest_reason}")
     if reply == "ERR no_room" {
-      client.check("HISTORY SPARE", "OK 1 ")
-      return client.expect_line("{reading} ")
+      client.check("HISTORY SPARE", "OK 1 0 deficient 0/2")
+      return client.expect_line("{reading} {potential} fail deficient 0/2")
     }
 
     if not reply.starts_with("OK corrected") { panic("a correction got \"{reply}\"") }
@@ -78,7 +78,7 @@ fn check_reports(port: net.Port) {
 
 fn check_listing(edit client: Client, last: Int) {
   client.check("DEFICIENT 1 {last}", "OK {last}")
-  for station in 1..=last { client.expect_line("{long_name(station)} {station} ") }
+  for station in 1..=last { client.expect_start("{long_name(station)} {station} ") }
 }
 
 fn check_history(edit client: Client, station: Int) {

@@ -29,9 +29,17 @@ pub fn Client.ask(edit self, request: Str) -> Text {
 
 pub fn Client.expect_line(edit self, expected: Str) {
   line = @next_line()
-  if not line.starts_with(expected) { panic("got \"{line}\", and not \"{expected}\"") }
+  if line != expected { panic("got \"{line}\", and not \"{expected}\"") }
 }
 
+pub fn Client.expect_start(edit self, start: Str) {
+  line = @next_line()
+  if not line.starts_with(start) {
+    panic("got \"{line}\", which doesn't start with \"{start}\"")
+  }
+}
+
+// Sends a request, and expects the first line of its reply.
 pub fn Client.check(edit self, request: Str, expected: Str) {
   @send(request)
   @expect_line(expected)

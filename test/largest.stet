@@ -45,7 +45,7 @@ fn check_full(port: net.Port) {
 
   client.check("DEFICIENT 0 100000000", "OK {station_count}")
   for station in reverse 0..station_count {
-    client.expect_line("{long_name(station)} {(station_count - station) * 1000} ")
+    client.expect_start("{long_name(station)} {(station_count - station) * 1000} ")
   }
 }
 

@@ -96,6 +96,17 @@ pub fn file_surveys(port: net.Port, station_count: Int, day_count: Int, potentia
   for day in 0..day_count { crews.send_all(survey(station_count, day, potential)) }
 }
 
+// Checks the reports of a server that has had `day_count` passing surveys.
+pub fn check_answers(port: net.Port, day_count: Int) {
+  var client = Client(port)
+  client.check("HISTORY TS-5", "OK {day_count} 5 compliant")
+  for day in 0..day_count {
+    client.expect_line("{date(day)} N CSE -900 -900 pass compliant")
+  }
+
+  client.check("DEFICIENT 0 10", "OK 0")
+}
+
 // Returns a name of the greatest length.
 pub fn long_name(number: Int) -> Text { number.zero_pad(64) }
 

@@ -1,5 +1,5 @@
-// Fills the built server's memory with readings, and checks that it still works. A scene can't do
-// that, since it has no memory limit.
+// Fills the built server's memory until it refuses every change, and checks that it still gives
+// reports, stops cleanly and starts again. A scene can't do that, since it has no memory limit.
 import exec
 import net
 import ./harness {

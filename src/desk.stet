@@ -39,8 +39,9 @@ fn Station.new(position: Position, take past: History) -> Station {
 
 pub type Desk {
   pub readonly stations: Map<Name, Station> = Map(),
-  // For each name that a renamed station has had, its present one included, the first that it had.
-  pub readonly first_names: Map<Name, Name> = Map(),
+  // The owner of each name that a renamed station has had, its present one included. An owner is a
+  // station, which is known for good by the name that it was registered under.
+  pub readonly owners: Map<Name, Name> = Map(),
 }
   // No command removes a station, or loses or changes a line of its audit. A reading that stops
   // standing is in the audit. A station that loses its name is whole under one that was free.
@@ -48,10 +49,9 @@ pub type Desk {
   // No command lets a name pass from one station to another.
   claim every method except [restore] { keeps_names(old self, self) }
 
-// A station is known for good by the first name that it had. This gives that for the station that
-// has or had `name`, and none if no station ever did.
+// The owner of any name, which is none if no station has ever had it.
 pub spec fn Desk.owner_of(self, name: Name) -> Name? {
-  if @first_names.get(name) is some(first_name) { return first_name }
+  if @owners.get(name) is some(owner) { return owner }
   if @stations.has(name) { name } else { none }
 }
 
@@ -61,13 +61,12 @@ spec fn keeps_names(was: Desk, now: Desk) -> Bool {
   }
 }
 
-// No two stations are known by one first name, and each first name is itself kept. A new desk is
-// like that, and every command and restart keeps it so.
+// No two stations are the same owner, and the name that an owner is known by is itself kept. A new
+// desk is like that, and every command and restart keeps it so.
 pub spec fn Desk.tells_stations_apart(self) -> Bool {
-  (every _, first_name in @first_names { @first_names.has(first_name) })
-    and every one, _ in @stations {
-      every other, _ in @stations { one == other or @owner_of(one) != @owner_of(other) }
-    }
+  (every _, owner in @owners { @owners.has(owner) }) and every one, _ in @stations {
+    every other, _ in @stations { one == other or @owner_of(one) != @owner_of(other) }
+  }
 }
 
 spec fn keeps_readings(was: Desk, now: Desk) -> Bool {
@@ -115,7 +114,7 @@ pub spec fn Desk.audit_of(self, name: Name) -> [Box<Voiding>] {
 pub spec fn Desk.position_of(self, name: Name) -> Position? { @stations.get(name)?.position }
 
 pub fn new() -> Desk {
-  claim result.stations.is_empty() and result.first_names.is_empty()
+  claim result.stations.is_empty() and result.owners.is_empty()
 
   Desk {}
 }
@@ -134,9 +133,9 @@ pub fn Desk.place(edit self, name: Name, position: Position) -> Placement {
   // Only a new station is refused, for an old name or a full desk, and then nothing changes.
   claim fails
     == (not (old @stations).has(name)
-      and ((old @first_names).has(name) or (old @stations).size >= max_stations))
+      and ((old @owners).has(name) or (old @stations).size >= max_stations))
   claim if fails { identical(self, old self) }
-  claim identical(@first_names, old @first_names)
+  claim identical(@owners, old @owners)
 
   claim if succeeds {
     @position_of(name) == position and result == (old self).placement_for(name, position)
@@ -159,9 +158,9 @@ pub fn Desk.place(edit self, name: Name, position: Position) -> Placement {
     return :moved
   }
 
-  if @first_names.has(name) { fail Refusal.name_taken }
+  if @owners.has(name) { fail Refusal.name_taken }
   if @stations.size >= max_stations { fail Refusal.too_many_stations }
-  room.extend_by_an_eighth(edit @stations)
+  room.reserve_by_eighths(edit @stations)
   @stations[name] = Station(position, history.new())
   :added
 }
@@ -187,10 +186,10 @@ pub fn Desk.rename(edit self, old_name: Name, new_name: Name) -> Renaming {
   if new_name == old_name { return :unchanged }
   if @stations.has(new_name) { fail Refusal.name_taken }
 
-  first_name = copy (@first_names.get(old_name) else old_name)
-  if @first_names.get(new_name) is some(owner) and owner != first_name { fail Refusal.name_taken }
-  keep_name(edit @first_names, old_name, first_name)
-  keep_name(edit @first_names, new_name, first_name)
+  owner = copy (@owners.get(old_name) else old_name)
+  if @owners.get(new_name) is some(other) and other != owner { fail Refusal.name_taken }
+  keep_name(edit @owners, old_name, owner)
+  keep_name(edit @owners, new_name, owner)
 
   // The station is moved, since there may be no memory for a copy of its records.
   station = @stations.swap_remove(old_name) else panic("the station was just found")
@@ -198,9 +197,9 @@ pub fn Desk.rename(edit self, old_name: Name, new_name: Name) -> Renaming {
   :renamed
 }
 
-fn keep_name(edit first_names: Map<Name, Name>, name: Name, first_name: Name) {
-  if not first_names.has(name) { room.extend_by_doubling(edit first_names) }
-  first_names[name] = first_name
+fn keep_name(edit owners: Map<Name, Name>, name: Name, owner: Name) {
+  if not owners.has(name) { room.reserve_by_doubling(edit owners) }
+  owners[name] = owner
 }
 
 // What a crew is told about a reading. `status` is the station's, with all that's been filed.
@@ -351,7 +350,7 @@ fn Station.void(edit self, voiding: Voiding) -> Amendment {
   proof history.has_one_per_crew(@history, date, reading)
   @history.remove(date, reading)
   proof history.has_not_filed(@history, date, reading.crew)
-  room.extend_by_one(edit @audit)
+  room.reserve_one(edit @audit)
   @audit.push(Box.of(voiding))
   if replacement is some(corrected) { @history.insert(date, corrected) }
   @status = status_of(@history.surveys)

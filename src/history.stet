@@ -162,10 +162,10 @@ pub fn History.insert(edit self, date: time.Date, reading: Reading) {
     edit taken = @surveys[at].readings
     place = taken.partition_point(each => each.crew < reading.crew)
     if place < taken.size and taken[place].crew == reading.crew { panic("a reading came twice") }
-    room.extend_by_one(edit taken)
+    room.reserve_one(edit taken)
     taken.insert(place, Box.of(reading))
   } else {
-    room.extend_by_one(edit @surveys)
+    room.reserve_one(edit @surveys)
     @surveys.insert(at, Box.of(Survey(date, [reading])))
   }
 }

@@ -1,4 +1,4 @@
-// The names of stations and crews.
+// The names of stations, crews and engineers.
 
 const max_name_size = 64
 

@@ -5,12 +5,12 @@
 // Makes room for one more item, and no spare. The items are boxed because a list moves as it grows,
 // and leaves a hole that counts against the limit until its neighbors have moved too. A restart
 // changes the neighbors, and so the holes. With boxes, only the pointers move.
-pub fn extend_by_one<T>(edit items: List<Box<T>>) { items.reserve_exact(1) }
+pub fn reserve_one<T>(edit items: List<Box<T>>) { items.reserve_exact(1) }
 
 // Makes room for one more entry, in steps of at most an eighth. A Map takes larger steps while
 // memory is plentiful, so this moves the entries to a new one. That briefly takes their memory
 // twice, which only suits a Map whose size has a limit.
-pub fn extend_by_an_eighth<K: Key, V>(edit entries: Map<K, V>) {
+pub fn reserve_by_eighths<K: Key, V>(edit entries: Map<K, V>) {
   claim entries == old entries
 
   step = max(power_of_two_above(entries.size) / 16, 1)
@@ -23,7 +23,7 @@ pub fn extend_by_an_eighth<K: Key, V>(edit entries: Map<K, V>) {
 }
 
 // Makes room for one more entry, by doubling the Map in place however much memory is left.
-pub fn extend_by_doubling<K: Key, V>(edit entries: Map<K, V>) {
+pub fn reserve_by_doubling<K: Key, V>(edit entries: Map<K, V>) {
   entries.reserve(power_of_two_above(entries.size) - entries.size)
 }
 

@@ -67,7 +67,7 @@ fn name_row(name: Name, first_name: Name) -> SavedStation {
 fn Station.restore_more(edit self, row: SavedStation) {
   if row.voiding is some(voiding) {
     if @history.has(voiding.date, voiding.reading) { panic("a voided reading still stands") }
-    room.extend_by_one(edit @audit)
+    room.reserve_one(edit @audit)
     @audit.push(Box.of(voiding))
   } else {
     if not @audit.is_empty() { panic("a station's readings came after its audit") }
@@ -87,17 +87,17 @@ pub Desk is state_machine.InRows {
       for voiding in station.audit { save(station.audit_row(name, voiding)) }
     }
 
-    for name, first_name in @first_names { save(name_row(name, first_name)) }
+    for name, first_name in @owners { save(name_row(name, first_name)) }
   }
 
   fn restore(edit self, row: SavedStation) {
     if row.first_name is some(first_name) {
-      keep_name(edit @first_names, row.name, first_name)
+      keep_name(edit @owners, row.name, first_name)
     } else if row.is_continuation {
       edit station = @stations.get(row.name) else panic("a station's first row is missing")
       station.restore_more(row)
     } else {
-      room.extend_by_an_eighth(edit @stations)
+      room.reserve_by_eighths(edit @stations)
       @stations[row.name] = Station(row.position, row.history)
     }
   }
@@ -120,7 +120,7 @@ pub fn reloaded(saved: Desk) -> Desk {
       loaded.stations.has(name) == rows[..at].any(each => each.name == name)
     }
 
-    invariant loaded.first_names.is_empty()
+    invariant loaded.owners.is_empty()
     invariant every name, station in loaded.stations { saved.position_of(name) == station.position }
     invariant every name: Name { loaded.audit_of(name) == audit_in(rows[..at], name) }
     invariant every name: Name {
@@ -151,22 +151,22 @@ pub fn reloaded(saved: Desk) -> Desk {
     history.arrival_order_is_ignored(station.history, loaded.stations[name].history)
   }
 
-  restore_names(edit loaded, name_rows, saved.first_names)
+  restore_names(edit loaded, name_rows, saved.owners)
   loaded
 }
 
 // This is `restore`, for all the rows of names.
-fn restore_names(edit loaded: Desk, rows: [SavedStation], first_names: Map<Name, Name>) {
-  proved require loaded.first_names.is_empty() and rows == rows_of_names(first_names)
+fn restore_names(edit loaded: Desk, rows: [SavedStation], owners: Map<Name, Name>) {
+  proved require loaded.owners.is_empty() and rows == rows_of_names(owners)
   claim never panics
-  claim loaded.first_names == first_names and loaded.stations == old loaded.stations
+  claim loaded.owners == owners and loaded.stations == old loaded.stations
 
   for at, row in rows {
     invariant loaded.stations == old loaded.stations
     invariant every name: Name {
-      loaded.first_names.get(name)
-        == if first_names.entry_list()[..at].any(each => each.key == name) {
-          first_names.get(name)
+      loaded.owners.get(name)
+        == if owners.entry_list()[..at].any(each => each.key == name) {
+          owners.get(name)
         } else {
           none
         }
@@ -187,7 +187,7 @@ fn restore_in_turn(edit loaded: Desk, row: SavedStation) {
   }
 
   claim never panics
-  claim loaded.first_names == old loaded.first_names
+  claim loaded.owners == old loaded.owners
   claim every name: Name {
     name == row.name or loaded.stations.get(name) == (old loaded.stations).get(name)
   }
@@ -216,7 +216,7 @@ fn restore_in_turn(edit loaded: Desk, row: SavedStation) {
 // Returns the rows that the engine would be given: the stations', and then the names'.
 fn snapshot_of(saved: Desk) -> (List<SavedStation>, List<SavedStation>) {
   claim never panics
-  claim are_rows_of(saved, result.0) and result.1 == rows_of_names(saved.first_names)
+  claim are_rows_of(saved, result.0) and result.1 == rows_of_names(saved.owners)
   claim every name: Name {
     result.0.any(each => each.name == name) == saved.stations.has(name)
   }
@@ -233,15 +233,15 @@ fn snapshot_of(saved: Desk) -> (List<SavedStation>, List<SavedStation>) {
   var rows = List<SavedStation>()
   saved.each_row(row => rows.push(row))
   spec station_rows = saved.stations.entry_list().flat_map(rows_of_entry)
-  prove rows == station_rows + rows_of_names(saved.first_names)
-  name_rows = rows.split_off(rows.size - saved.first_names.size)
+  prove rows == station_rows + rows_of_names(saved.owners)
+  name_rows = rows.split_off(rows.size - saved.owners.size)
   prove rows == station_rows
   proof rows_describe(saved, saved.stations.size)
   (rows, name_rows)
 }
 
-spec fn rows_of_names(first_names: Map<Name, Name>) -> [SavedStation] {
-  first_names.entry_list().map(entry => name_row(entry.key, entry.value))
+spec fn rows_of_names(owners: Map<Name, Name>) -> [SavedStation] {
+  owners.entry_list().map(entry => name_row(entry.key, entry.value))
 }
 
 spec fn rows_of_entry(entry: MapEntry<Name, Station>) -> [SavedStation] {

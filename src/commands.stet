@@ -4,12 +4,13 @@ import bytes { Bytes }
 import time
 import server/state_machine
 import ./audit { Voiding }
-import ./desk { Desk, Placement, Position, Receipt, Renaming, Ruling }
+import ./desk { Desk, Placement, Receipt, Renaming, Ruling }
 import ./history { History }
 import ./names { Name }
 import ./queries { Inquiry, Outcome }
 import ./readings { Reading }
 import ./refusal { Refusal }
+import ./stations { Position }
 
 pub shared port Engine = state_machine.Machine<Desk, Command, Inquiry, Answer, Refusal, Outcome>
 
@@ -50,7 +51,7 @@ spec fn corrects_to(
   command is :void(station, voiding)
     and station == name
     and was.holds(name, voiding.date, voiding.reading)
-    and desk.is_correction_to(voiding, date, reading)
+    and stations.is_correction_to(voiding, date, reading)
 }
 
 // Where a name's records are after a command. A rename trades its two names, so the old one is left

@@ -1,41 +1,19 @@
-// All that the server keeps: the stations along the route, and their readings.
+// All that the server keeps: the stations along the route, and the names that they have had.
 part snapshots
 
 import bytes { Bytes }
 import time
 import server/state_machine
-import ./audit { Voiding, has_voided, is_retry }
+import ./audit { Voiding }
 import ./history { Filing, History }
 import ./names { Name }
 import ./readings { Reading }
 import ./refusal { Refusal }
 import ./room
-import ./surveys { Status, status_of }
+import ./stations { Amendment, Position, Station }
+import ./surveys { Status }
 
 pub const max_stations = 100_000
-
-// A distance along the route, in meters from its start.
-pub type Position = Int where 0 <= it <= 100_000_000
-
-pub type Station {
-  pub readonly position: Position,
-  pub readonly history: History,
-  pub readonly audit: List<Box<Voiding>> = [],  // in the order that they were voided
-  pub readonly status: Status,
-}
-  // A station's mark is always the one that its standing readings give.
-  claim @status == status_of(@history.surveys)
-  // No reading both stands and is in the audit.
-  claim every line in @audit { not @history.holds(line.date, line.reading) }
-
-pub spec fn Station.is_voided(self, date: time.Date, reading: Reading) -> Bool {
-  any line in @audit { line.date == date and line.reading == reading }
-}
-
-fn Station.new(position: Position, take past: History) -> Station {
-  status = status_of(past.surveys)
-  Station { position, history: past, status }
-}
 
 pub type Desk {
   pub readonly stations: Map<Name, Station> = Map(),
@@ -154,7 +132,7 @@ pub fn Desk.place(edit self, name: Name, position: Position) -> Placement {
 
   if edit @stations.get(name) is some(station) {
     if station.position == position { return :unchanged }
-    station.position = position
+    station.move_to(position)
     return :moved
   }
 
@@ -254,105 +232,16 @@ pub fn Desk.file(
   claim @audit_of(name) == (old self).audit_of(name)
 
   edit station = @stations.get(name) else fail Refusal.unknown_station
-  if has_voided(station.audit, date, reading) { fail Refusal.voided }
-  filing = station.history.file(date, reading, today, station.audit.size)
-
-  // A late reading can land anywhere in the history, so all of it is judged again.
-  station.status = status_of(station.history.surveys)
+  filing = station.file(date, reading, today)
   Receipt { filing, reading, status: station.status }
 }
 
-pub type Amendment = voided | corrected(Reading) | duplicate
-
 // What an engineer is told about a voiding. `status` is the station's now.
 pub data Ruling { amendment: Amendment, status: Status }
-
-pub spec fn is_correction_to(voiding: Voiding, date: time.Date, reading: Reading) -> Bool {
-  voiding.correction is some(new)
-    and date == voiding.date
-    and reading.crew == voiding.reading.crew
-    and reading.electrode == new.electrode
-    and reading.potential == new.potential
-}
-
-// The first refusal that applies to a voiding, in README.md's order.
-pub spec fn Station.refusal_for(self, asked: Voiding) -> Refusal? {
-  if not @history.holds(asked.date, asked.reading) {
-    if not @is_voided(asked.date, asked.reading) { return :unknown_reading }
-    was_done = any line in @audit {
-      line.date == asked.date
-        and line.reading == asked.reading
-        and line.correction == asked.correction
-    }
-
-    return if was_done { none } else { :voided }
-  }
-
-  if asked.correction is none { return none }
-  if any line in @audit { is_correction_to(asked, line.date, line.reading) } { return :voided }
-  if is_correction_to(asked, asked.date, asked.reading) { return :no_change }
-  if @history.reading_count() + @audit.size >= 20_000 { :too_many_readings } else { none }
-}
-
-// What an engineer is told of a voiding that this station doesn't refuse.
-pub spec fn Station.answers_with(self, asked: Voiding, amendment: Amendment) -> Bool {
-  match amendment {
-    :duplicate => @is_voided(asked.date, asked.reading)
-    :voided => @history.holds(asked.date, asked.reading) and asked.correction is none
-    :corrected(new) =>
-      @history.holds(asked.date, asked.reading) and is_correction_to(asked, asked.date, new)
-  }
-}
 
 // Voids a reading, and stores its correction if it has one.
 pub fn Desk.void(edit self, name: Name, voiding: Voiding) -> Ruling {
   edit station = @stations.get(name) else fail Refusal.unknown_station
   amendment = station.void(voiding)
   Ruling { amendment, status: station.status }
-}
-
-// Moves a reading from the history to the audit. Nothing is rolled back, so every refusal has to
-// come before the first change.
-fn Station.void(edit self, voiding: Voiding) -> Amendment {
-  claim match (old self).refusal_for(voiding) {
-    some(due) => fails Refusal(reason) and reason == due
-    none => succeeds and (old self).answers_with(voiding, result)
-  }
-
-  claim if fails or result is :duplicate {
-    identical(self, old self)
-  } else {
-    @position == old @position
-      and @audit == old @audit + [Box.of(voiding)]
-      and every day: time.Date {
-        every other: Reading {
-          @history.holds(day, other)
-            == (((old self).history.holds(day, other)
-                and not (day == voiding.date and other == voiding.reading))
-              or is_correction_to(voiding, day, other))
-        }
-      }
-  }
-
-  Voiding { date, reading, .. } = voiding
-  if is_retry(@audit, voiding) { return :duplicate }
-  if has_voided(@audit, date, reading) { fail Refusal.voided }
-  if not @history.has(date, reading) { fail Refusal.unknown_reading }
-
-  replacement = voiding.new_reading()
-  if replacement is some(corrected) {
-    if has_voided(@audit, date, corrected) { fail Refusal.voided }
-    if corrected == reading { fail Refusal.no_change }
-    if @history.is_full(@audit.size) { fail Refusal.too_many_readings }
-  }
-
-  // The crew has no other reading for that date, so its correction has a place.
-  proof history.has_one_per_crew(@history, date, reading)
-  @history.remove(date, reading)
-  proof history.has_not_filed(@history, date, reading.crew)
-  room.reserve_one(edit @audit)
-  @audit.push(Box.of(voiding))
-  if replacement is some(corrected) { @history.insert(date, corrected) }
-  @status = status_of(@history.surveys)
-  if replacement is some(corrected) { :corrected(corrected) } else { :voided }
 }

@@ -73,9 +73,9 @@ test "a reading is voided once, and can't be filed again" {
 test "a correction counts toward the limit, and is refused for that only after all else" {
   failure = Reading { crew: "ANN", electrode: :cse, potential: -700 }
   others = List.filled_by(history.max_readings - 2, i => Reading { ..failure, crew: long_name(i) })
-  var state = new()
-  _ = state.place("A", 0)
-  for reading in others { state.stations["A"].history.insert(today, reading) }
+  var past = history.new(), state = new()
+  for reading in others { past.insert(today, reading) }
+  state.stations["A"] = Station(0, past)
   _ = state.file("A", today, failure, today)
 
   second = Reading { ..failure, potential: -701 }
@@ -217,13 +217,13 @@ test "a snapshot can't make a voided reading stand, whichever row comes first" {
   failure = Reading { crew: "ANN", electrode: :cse, potential: -700 }
   var saved = new(), loaded = new()
   _ = saved.place("A", 0)
-  loaded.restore(saved.stations["A"].rows("A")[0])
+  loaded.restore(history_rows("A", saved.stations["A"])[0])
 
   _ = saved.file("A", today, failure, today)
   station = saved.stations["A"]
   rows = [
-    SavedStation { ..station.rows("A")[0], is_continuation: true },
-    station.audit_row("A", longest_voiding(today, failure)),
+    SavedStation { ..history_rows("A", station)[0], is_continuation: true },
+    audit_row("A", station, longest_voiding(today, failure)),
   ]
 
   first = each(0, 1)

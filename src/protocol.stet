@@ -2,11 +2,12 @@
 import time
 import ./audit { Correction, Reason, Voiding }
 import ./commands { Answer, Command }
-import ./desk { Position, Ruling }
+import ./desk { Ruling }
 import ./names { Name }
 import ./queries { Finding, Query, Report, StationHistory }
 import ./readings { Electrode, Millivolts, Reading }
 import ./refusal { Refusal }
+import ./stations { Position }
 import ./surveys { Status }
 import ./wording
 

@@ -1,9 +1,10 @@
 // The questions that engineers ask. They only read the desk, so they aren't logged.
 import time
 import ./audit { Voiding }
-import ./desk { Desk, Position, Station }
+import ./desk { Desk }
 import ./history { History }
 import ./names { Name }
+import ./stations { Position, Station }
 import ./surveys { Status }
 
 pub type Query =

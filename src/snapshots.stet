@@ -21,11 +21,11 @@ spec fn rows_hold(rows: [SavedStation], name: Name, date: time.Date, reading: Re
   any row in rows { row.name == name and row.history.holds(date, reading) }
 }
 
-fn Station.rows(self, name: Name) -> List<SavedStation> {
+fn history_rows(name: Name, station: Station) -> List<SavedStation> {
   claim result.size > 0
   claim every at in 0..result.size {
     result[at].name == name
-      and result[at].position == @position
+      and result[at].position == station.position
       and result[at].is_continuation == (at > 0)
       and result[at].voiding is none
       and result[at].first_name is none
@@ -36,44 +36,47 @@ fn Station.rows(self, name: Name) -> List<SavedStation> {
 
   claim every date: time.Date {
     every reading: Reading {
-      rows_hold(result, name, date, reading) == @history.holds(date, reading)
+      rows_hold(result, name, date, reading) == station.history.holds(date, reading)
     }
   }
 
   var rows = List<SavedStation>()
-  parts = @history.split(max_row_readings)
+  parts = station.history.split(max_row_readings)
   spec all_parts = parts
   for at, part in take parts {
     invariant rows.size == at
     invariant every i in 0..at {
-      rows[i]
-        == SavedStation { name, position: @position, history: all_parts[i], is_continuation: i > 0 }
+      rows[i] == SavedStation {
+        name,
+        position: station.position,
+        history: all_parts[i],
+        is_continuation: i > 0,
+      }
     }
 
-    rows.push(SavedStation { name, position: @position, history: part, is_continuation: at > 0 })
+    rows.push(SavedStation {
+      name,
+      position: station.position,
+      history: part,
+      is_continuation: at > 0,
+    })
   }
 
   rows
 }
 
-fn Station.audit_row(self, name: Name, voiding: Voiding) -> SavedStation {
-  SavedStation { name, position: @position, history: history.new(), is_continuation: true, voiding }
+fn audit_row(name: Name, station: Station, voiding: Voiding) -> SavedStation {
+  SavedStation {
+    name,
+    position: station.position,
+    history: history.new(),
+    is_continuation: true,
+    voiding,
+  }
 }
 
 fn name_row(name: Name, first_name: Name) -> SavedStation {
   SavedStation { name, position: 0, history: history.new(), first_name }
-}
-
-fn Station.restore_more(edit self, row: SavedStation) {
-  if row.voiding is some(voiding) {
-    if @history.has(voiding.date, voiding.reading) { panic("a voided reading still stands") }
-    room.reserve_one(edit @audit)
-    @audit.push(Box.of(voiding))
-  } else {
-    if not @audit.is_empty() { panic("a station's readings came after its audit") }
-    @history.join(row.history)
-    @status = status_of(@history.surveys)
-  }
 }
 
 pub Desk is state_machine.InRows {
@@ -81,10 +84,10 @@ pub Desk is state_machine.InRows {
 
   fn each_row(self, save: fn(take SavedStation)) {
     for name, station in @stations {
-      for row in take station.rows(name) { save(row) }
+      for row in take history_rows(name, station) { save(row) }
 
       // These are made one at a time, since a full memory has no room for a copy of a long audit.
-      for voiding in station.audit { save(station.audit_row(name, voiding)) }
+      for voiding in station.audit { save(audit_row(name, station, voiding)) }
     }
 
     for name, first_name in @owners { save(name_row(name, first_name)) }
@@ -95,7 +98,10 @@ pub Desk is state_machine.InRows {
       keep_name(edit @owners, row.name, first_name)
     } else if row.is_continuation {
       edit station = @stations.get(row.name) else panic("a station's first row is missing")
-      station.restore_more(row)
+      match row.voiding {
+        some(voiding) => station.restore_audit_line(voiding)
+        none => station.restore_history(row.history)
+      }
     } else {
       room.reserve_by_eighths(edit @stations)
       @stations[row.name] = Station(row.position, row.history)
@@ -245,8 +251,8 @@ spec fn rows_of_names(owners: Map<Name, Name>) -> [SavedStation] {
 }
 
 spec fn rows_of_entry(entry: MapEntry<Name, Station>) -> [SavedStation] {
-  entry.value.rows(entry.key)
-    + entry.value.audit.map(line => entry.value.audit_row(entry.key, line))
+  history_rows(entry.key, entry.value)
+    + entry.value.audit.map(line => audit_row(entry.key, entry.value, line))
 }
 
 spec fn audit_in(rows: [SavedStation], name: Name) -> [Box<Voiding>] {
@@ -304,7 +310,7 @@ proof fn rows_describe(saved: Desk, count: Int) {
   spec rows = entries.flat_map(rows_of_entry)
 
   require 0 <= count <= saved.stations.size
-  require every entry in entries { entry.value.rows(entry.key) returns _ }
+  require every entry in entries { history_rows(entry.key, entry.value) returns _ }
 
   claim are_rows_of(saved, rows)
   claim every name: Name {
@@ -329,17 +335,17 @@ proof fn rows_describe(saved: Desk, count: Int) {
     rows_describe(saved, count - 1)
     last = entries[count - 1]
     earlier = saved.stations.entry_list()[..count - 1].flat_map(rows_of_entry)
-    history_rows = last.value.rows(last.key)
-    audit_rows = last.value.audit.map(line => last.value.audit_row(last.key, line))
-    prove rows == earlier + history_rows + audit_rows
+    first_rows = history_rows(last.key, last.value)
+    audit_rows = last.value.audit.map(line => audit_row(last.key, last.value, line))
+    prove rows == earlier + first_rows + audit_rows
     prove every name: Name {
       audit_in(rows, name)
         == audit_in(earlier, name) + if name == last.key { last.value.audit } else { [] }
     } by {
       audit_rows_give_audit(last.value, last.key, last.value.audit, name)
-      prove audit_in(history_rows, name).is_empty()
+      prove audit_in(first_rows, name).is_empty()
       prove audit_in(rows, name)
-        == audit_in(earlier, name) + audit_in(history_rows, name) + audit_in(audit_rows, name)
+        == audit_in(earlier, name) + audit_in(first_rows, name) + audit_in(audit_rows, name)
     }
   }
 }
@@ -350,7 +356,7 @@ proof fn audit_rows_give_audit(
   lines: [Box<Voiding>],
   name: Name,
 ) {
-  claim audit_in(lines.map(line => station.audit_row(own_name, line)), name)
+  claim audit_in(lines.map(line => audit_row(own_name, station, line)), name)
     == if name == own_name { lines } else { [] }
 }
 

@@ -3,10 +3,11 @@
 import time
 import ./audit { Voiding }
 import ./commands { Command }
-import ./desk { Placement, Position, Receipt, Renaming, Ruling }
+import ./desk { Placement, Receipt, Renaming, Ruling }
 import ./queries { Finding, Query, StationHistory }
 import ./readings { Electrode, Millivolts, Reading }
 import ./refusal { Refusal }
+import ./stations { Position }
 import ./surveys { Status, Survey, status_by_rule }
 
 pub spec fn electrode(used: Electrode) -> [u8] {

@@ -182,13 +182,9 @@ pub fn execute(edit state: Desk, command: Command) -> Answer {
 
   // A reading is confirmed unless there's a reason to refuse it, and the refusal gives a true one.
   claim if command is :file(name, date, reading, today) {
-    if (old state).is_voided(name, date, reading) {
-      fails Refusal.voided
-    } else if (old state).stations.get(name) is some(station) {
-      succeeds == station.history.accepts(date, reading, today, station.audit.size)
-        and if fails Refusal(reason) {
-          station.history.is_true_refusal(reason, date, reading, today, station.audit.size)
-        }
+    if (old state).stations.get(name) is some(station) {
+      succeeds == station.accepts(date, reading, today)
+        and if fails Refusal(reason) { station.is_true_refusal(reason, date, reading, today) }
     } else {
       fails Refusal.unknown_station
     }
@@ -200,6 +196,13 @@ pub fn execute(edit state: Desk, command: Command) -> Answer {
       and receipt.reading == reading
       and (receipt.filing is :duplicate) == (old state).holds(name, date, reading)
       and receipt.status == state.stations[name].status
+  }
+
+  // Filing a reading again changes nothing, and no filing changes another station.
+  claim if command is :file(name, date, reading, _) {
+    (not (old state).holds(name, date, reading) or state == old state) and every other: Name {
+      other == name or state.stations.get(other) == (old state).stations.get(other)
+    }
   }
 
   // A voiding gets the first refusal that applies. If none does, the answer says what was done, and

@@ -5,12 +5,12 @@ import bytes { Bytes }
 import time
 import server/state_machine
 import ./audit { Voiding }
-import ./history { Filing, History }
+import ./history { History }
 import ./names { Name }
 import ./readings { Reading }
 import ./refusal { Refusal }
 import ./room
-import ./stations { Amendment, Position, Station }
+import ./stations { Amendment, Filing, Position, Station }
 import ./surveys { Status }
 
 pub const max_stations = 100_000
@@ -190,47 +190,6 @@ pub fn Desk.file(
   reading: Reading,
   today: time.Date,
 ) -> Receipt {
-  // A crew gets a receipt only for a reading that's on record at the station that it named.
-  claim if succeeds {
-    @stations.get(name) is some(station)
-      and station.history.holds(date, reading)
-      and result.status == station.status
-  }
-
-  // A crew's only reading for a date is always stored, if it could be real, wasn't voided and
-  // there's room.
-  claim if (old @stations).get(name) is some(station)
-      and not station.history.has_filed(date, reading.crew)
-      and not station.is_voided(date, reading)
-      and date <= today
-      and station.history.reading_count() + station.audit.size < history.max_readings {
-    succeeds and result.filing is :stored
-  }
-
-  // Filing it again changes nothing, and no filing changes another station.
-  claim if (old @stations).get(name) is some(station)
-      and station.history.has_filed(date, reading.crew) {
-    @stations == old @stations and succeeds == station.history.holds(date, reading)
-  }
-
-  claim if fails or result.filing is :duplicate { @stations == old @stations }
-  claim every other: Name {
-    other == name or @stations.get(other) == (old @stations).get(other)
-  }
-
-  // The station gains this reading and no other, and stays where it is.
-  claim if succeeds {
-    every day: time.Date {
-      every other: Reading {
-        @holds(name, day, other)
-          == ((old self).holds(name, day, other) or (day == date and other == reading))
-      }
-    }
-  }
-
-  claim @position_of(name) == (old self).position_of(name)
-  claim @audit_of(name) == (old self).audit_of(name)
-
   edit station = @stations.get(name) else fail Refusal.unknown_station
   filing = station.file(date, reading, today)
   Receipt { filing, reading, status: station.status }

@@ -72,7 +72,7 @@ test "a reading is voided once, and can't be filed again" {
 
 test "a correction counts toward the limit, and is refused for that only after all else" {
   failure = Reading { crew: "ANN", electrode: :cse, potential: -700 }
-  others = List.filled_by(history.max_readings - 2, i => Reading { ..failure, crew: long_name(i) })
+  others = List.filled_by(stations.max_readings - 2, i => Reading { ..failure, crew: long_name(i) })
   var past = history.new(), state = new()
   for reading in others { past.insert(today, reading) }
   state.stations["A"] = Station(0, past)

@@ -3,11 +3,8 @@ import bytes { Bytes }
 import time
 import ./names { Name }
 import ./readings { Reading }
-import ./refusal { Refusal }
 import ./room
 import ./surveys { Survey }
-
-pub const max_readings = 20_000  // That's one a day for over 50 years.
 
 pub type History { pub readonly surveys: List<Box<Survey>> = [] }
   // The surveys are in order of date, whenever they were filed, and no date has two.
@@ -62,91 +59,6 @@ pub fn History.reading_count(self) -> Int {
   var count = 0
   for survey in @surveys { count += survey.readings.size }
   count
-}
-
-// The station's voided readings count toward the limit too.
-pub fn History.is_full(self, voided_count: Size) -> Bool {
-  @reading_count() >= max_readings - voided_count
-}
-
-// A reading is confirmed if it's here already, or is its crew's only one for a date that has begun
-// and there's room for it.
-pub spec fn History.accepts(
-  self,
-  date: time.Date,
-  reading: Reading,
-  today: time.Date,
-  voided_count: Int,
-) -> Bool {
-  @holds(date, reading)
-    or (not @has_filed(date, reading.crew)
-      and date <= today
-      and @reading_count() + voided_count < max_readings)
-}
-
-pub spec fn History.is_true_refusal(
-  self,
-  reason: Refusal,
-  date: time.Date,
-  reading: Reading,
-  today: time.Date,
-  voided_count: Int,
-) -> Bool {
-  match reason {
-    :conflict(stored) => @holds(date, stored) and stored.crew == reading.crew and stored != reading
-    :future_date => date > today
-    :too_many_readings => @reading_count() + voided_count >= max_readings
-    else => false
-  }
-}
-
-pub type Filing = stored | duplicate
-
-// Stores a reading, unless it's here already. `today` is the latest date that a survey can have.
-pub fn History.file(
-  edit self,
-  date: time.Date,
-  reading: Reading,
-  today: time.Date,
-  voided_count: Size = 0,
-) -> Filing {
-  // **Filing again.** The same reading is confirmed, other values are refused, and neither is
-  // stored.
-  claim if (old self).holds(date, reading) {
-    succeeds and result is :duplicate
-  } else if (old self).has_filed(date, reading.crew) {
-    fails
-  } else {
-    succeeds == (date <= today and (old self).reading_count() + voided_count < max_readings)
-      and (fails or result is :stored)
-  }
-
-  claim if fails or result is :duplicate { identical(self, old self) }
-
-  // A refusal gives the true reason, and a conflict shows what that crew filed before.
-  claim if fails Refusal(reason) {
-    (old self).is_true_refusal(reason, date, reading, today, voided_count)
-  }
-
-  // It gains this reading and no other, and loses none.
-  claim if succeeds {
-    every day: time.Date {
-      every other: Reading {
-        @holds(day, other) == ((old self).holds(day, other) or (day == date and other == reading))
-      }
-    }
-  }
-
-  if @find(date, reading.crew) is some(stored) {
-    if stored != reading { fail Refusal.conflict(stored) }
-    return :duplicate
-  }
-
-  if date > today { fail Refusal.future_date }
-  if @is_full(voided_count) { fail Refusal.too_many_readings }
-
-  @insert(date, reading)
-  :stored
 }
 
 // Puts a crew's only reading for a date in its place.
@@ -311,7 +223,7 @@ pub fn History.has(self, date: time.Date, reading: Reading) -> Bool {
 }
 
 // Returns what a crew has filed for a date.
-fn History.find(self, date: time.Date, crew: Str) -> Reading? {
+pub fn History.find(self, date: time.Date, crew: Str) -> Reading? {
   claim if result is some(found) { found.crew == crew and @holds(date, found) }
   claim every reading: Reading {
     if reading.crew == crew and @holds(date, reading) { result == reading }

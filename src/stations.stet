@@ -1,11 +1,13 @@
 // One test station: where it is, its standing readings, its audit and its status.
 import time
 import ./audit { Voiding, has_voided, is_retry }
-import ./history { Filing, History }
+import ./history { History }
 import ./readings { Reading }
 import ./refusal { Refusal }
 import ./room
 import ./surveys { Status, status_of }
+
+pub const max_readings = 20_000  // That's one a day for over 50 years.
 
 // A distance along the route, in meters from its start.
 pub type Position = Int where 0 <= it <= 100_000_000
@@ -32,13 +34,77 @@ pub fn Station.new(position: Position, take past: History) -> Station {
 
 pub fn Station.move_to(edit self, position: Position) { @position = position }
 
+// The voided readings count toward the limit too.
+fn Station.is_full(self) -> Bool { @history.reading_count() >= max_readings - @audit.size }
+
+pub type Filing = stored | duplicate
+
+// A reading that hasn't been voided is confirmed if it's here already, or is its crew's only one
+// for a date that has begun and there's room for it.
+pub spec fn Station.accepts(self, date: time.Date, reading: Reading, today: time.Date) -> Bool {
+  not @is_voided(date, reading)
+    and (@history.holds(date, reading)
+      or (not @history.has_filed(date, reading.crew)
+        and date <= today
+        and @history.reading_count() + @audit.size < max_readings))
+}
+
+// A voided reading is refused as that, whatever else is true of it.
+pub spec fn Station.is_true_refusal(
+  self,
+  reason: Refusal,
+  date: time.Date,
+  reading: Reading,
+  today: time.Date,
+) -> Bool {
+  if @is_voided(date, reading) { return reason is :voided }
+  match reason {
+    :conflict(stored) =>
+      @history.holds(date, stored) and stored.crew == reading.crew and stored != reading
+    :future_date => date > today
+    :too_many_readings => @history.reading_count() + @audit.size >= max_readings
+    else => false
+  }
+}
+
+// Stores a reading, unless it's here already. `today` is the latest date that a survey can have,
+// since passes that were dated later would hide every real failure before them.
 pub fn Station.file(edit self, date: time.Date, reading: Reading, today: time.Date) -> Filing {
+  claim succeeds == (old self).accepts(date, reading, today)
+
+  // A refusal gives the true reason, and a conflict shows what that crew filed before.
+  claim if fails Refusal(reason) { (old self).is_true_refusal(reason, date, reading, today) }
+
+  // **Filing again.** The same reading is confirmed, other values are refused, and neither is
+  // stored. Otherwise it gains this reading and no other, and loses none.
+  claim if succeeds {
+    (result is :duplicate) == (old self).history.holds(date, reading)
+  }
+
+  claim if fails or result is :duplicate {
+    identical(self, old self)
+  } else {
+    @position == old @position and @audit == old @audit and every day: time.Date {
+      every other: Reading {
+        @history.holds(day, other)
+          == ((old self).history.holds(day, other) or (day == date and other == reading))
+      }
+    }
+  }
+
   if has_voided(@audit, date, reading) { fail Refusal.voided }
-  filing = @history.file(date, reading, today, @audit.size)
+  if @history.find(date, reading.crew) is some(stored) {
+    if stored != reading { fail Refusal.conflict(stored) }
+    return :duplicate
+  }
+
+  if date > today { fail Refusal.future_date }
+  if @is_full() { fail Refusal.too_many_readings }
 
   // A late reading can land anywhere in the history, so all of it is judged again.
+  @history.insert(date, reading)
   @status = status_of(@history.surveys)
-  filing
+  :stored
 }
 
 pub type Amendment = voided | corrected(Reading) | duplicate
@@ -112,7 +178,7 @@ pub fn Station.void(edit self, voiding: Voiding) -> Amendment {
   if replacement is some(corrected) {
     if has_voided(@audit, date, corrected) { fail Refusal.voided }
     if corrected == reading { fail Refusal.no_change }
-    if @history.is_full(@audit.size) { fail Refusal.too_many_readings }
+    if @is_full() { fail Refusal.too_many_readings }
   }
 
   // The crew has no other reading for that date, so its correction has a place.

@@ -6,6 +6,7 @@ import time
 import server/state_machine
 import ./audit { Voiding }
 import ./history { History }
+import ./history_parts { are_apart }
 import ./names { Name }
 import ./readings { Reading }
 import ./refusal { Refusal }

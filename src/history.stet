@@ -1,4 +1,6 @@
 // The standing readings of one station, grouped into surveys.
+part old_forms/history_v1
+
 import bytes { Bytes }
 import time
 import ./names { Name }
@@ -14,29 +16,9 @@ pub type History { pub readonly surveys: List<Box<Survey>> = [] }
     every i in 1..survey.readings.size { survey.readings[i - 1].crew < survey.readings[i].crew }
   }
 
-pub History is Bytes {
-  version = 2
-
-  fn upgrade(take old: HistoryV1) -> History {
-    History { surveys: old.surveys.map(each => Box.of(Survey(each.date, each.readings))) }
-  }
-}
-
-// A history as it was saved before its records were boxed.
-type HistoryV1 { surveys: List<SurveyV1> = [] }
-  claim every i in 1..@surveys.size { @surveys[i - 1].date < @surveys[i].date }
-  claim every survey in @surveys {
-    every i in 1..survey.readings.size { survey.readings[i - 1].crew < survey.readings[i].crew }
-  }
-
-data SurveyV1 { date: time.Date, readings: List<Reading> } where readings.size > 0
-
-pub HistoryV1 is Bytes
-pub SurveyV1 is Bytes
-
 pub fn new() -> History { History {} }
 
-spec fn is_in(readings: [Box<Reading>], reading: Reading) -> Bool {
+pub spec fn is_in(readings: [Box<Reading>], reading: Reading) -> Bool {
   any each in readings { each.value == reading }
 }
 
@@ -103,116 +85,6 @@ pub fn History.remove(edit self, date: time.Date, reading: Reading) {
   } else {
     _ = @surveys[at].readings.remove(place)
     proof survey_has_its_day(self, at)
-  }
-}
-
-spec fn is_among(surveys: [Box<Survey>], date: time.Date, reading: Reading) -> Bool {
-  any survey in surveys { survey.date() == date and is_in(survey.readings, reading) }
-}
-
-pub spec fn any_holds(parts: [History], date: time.Date, reading: Reading) -> Bool {
-  any part in parts { part.holds(date, reading) }
-}
-
-// No crew has a reading in both for the same date, so they can be joined.
-pub spec fn are_apart(a: History, b: History) -> Bool {
-  every date: time.Date {
-    every ours: Reading {
-      every theirs: Reading {
-        if a.holds(date, ours) and b.holds(date, theirs) { ours.crew != theirs.crew }
-      }
-    }
-  }
-}
-
-pub spec fn are_all_apart(parts: [History]) -> Bool {
-  every later in 0..parts.size {
-    every earlier in 0..later { are_apart(parts[earlier], parts[later]) }
-  }
-}
-
-// Returns the history in parts of at most `max_size` readings. There's always at least one.
-pub fn History.split(self, max_size: Int) -> List<History> {
-  require max_size > 0
-  claim never panics
-  claim result.size > 0
-  claim are_all_apart(result)
-  claim every date: time.Date {
-    every reading: Reading { @holds(date, reading) == any_holds(result, date, reading) }
-  }
-
-  var parts = List<History>(), part = new(), size = 0
-  for at, survey in @surveys {
-    // The parts have the readings that are done, and no others.
-    invariant every date: time.Date {
-      every each: Reading {
-        (any_holds(parts, date, each) or part.holds(date, each))
-          == is_among(@surveys[..at], date, each)
-      }
-    }
-
-    for i, reading in survey.readings {
-      // No reading is in two parts, or `join` would refuse it.
-      invariant are_all_apart(parts) and every each in parts { are_apart(each, part) }
-      invariant every date: time.Date {
-        every each: Reading {
-          (any_holds(parts, date, each) or part.holds(date, each))
-            == (is_among(@surveys[..at], date, each)
-              or (date == survey.date() and is_in(survey.readings[..i], each)))
-        }
-      }
-
-      if size == max_size {
-        parts.push(replace(edit part, new()))
-        size = 0
-      }
-
-      proof crew_is_new(self, at, i)
-      proof has_not_filed(part, survey.date(), reading.crew)
-      prove every each in parts { not each.has_filed(survey.date(), reading.crew) } by {
-        has_not_filed(each, survey.date(), reading.crew)
-      }
-
-      part.insert(survey.date(), reading)
-      size += 1
-    }
-  }
-
-  parts.push(part)
-  parts
-}
-
-// Adds another part of the history that this one was split from.
-pub fn History.join(edit self, part: History) {
-  claim every date: time.Date {
-    every reading: Reading {
-      @holds(date, reading) == ((old self).holds(date, reading) or part.holds(date, reading))
-    }
-  }
-
-  for at, survey in part.surveys {
-    // It has gained the readings that are done, and no others.
-    invariant every date: time.Date {
-      every each: Reading {
-        @holds(date, each)
-          == ((old self).holds(date, each) or is_among(part.surveys[..at], date, each))
-      }
-    }
-
-    for i, reading in survey.readings {
-      invariant every date: time.Date {
-        every each: Reading {
-          @holds(date, each)
-            == ((old self).holds(date, each)
-              or is_among(part.surveys[..at], date, each)
-              or (date == survey.date() and is_in(survey.readings[..i], each)))
-        }
-      }
-
-      proof crew_is_new(part, at, i)
-      prove if are_apart(old self, part) { not @has_filed(survey.date(), reading.crew) }
-      @insert(survey.date(), reading)
-    }
   }
 }
 
@@ -293,14 +165,4 @@ pub proof fn has_one_per_crew(past: History, date: time.Date, reading: Reading) 
 pub proof fn has_not_filed(past: History, date: time.Date, crew: Name) {
   require every reading: Reading { not past.holds(date, reading) or reading.crew != crew }
   claim not past.has_filed(date, crew)
-}
-
-// Nothing before a reading has its date and its crew.
-proof fn crew_is_new(past: History, at: Int, i: Int) {
-  require 0 <= at < past.surveys.size, 0 <= i < past.surveys[at].readings.size
-
-  spec survey = past.surveys[at]
-  claim past.holds(survey.date(), survey.readings[i])
-  claim every each: Reading { not is_among(past.surveys[..at], survey.date(), each) }
-  claim every each in survey.readings[..i] { each.crew != survey.readings[i].crew }
 }

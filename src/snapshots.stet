@@ -29,9 +29,7 @@ fn history_rows(name: Name, station: Station) -> List<SavedStation> {
       and result[at].is_continuation == (at > 0)
       and result[at].voiding is none
       and result[at].first_name is none
-      and every earlier in 0..at {
-        history.are_apart(result[earlier].history, result[at].history)
-      }
+      and every earlier in 0..at { are_apart(result[earlier].history, result[at].history) }
   }
 
   claim every date: time.Date {
@@ -41,7 +39,7 @@ fn history_rows(name: Name, station: Station) -> List<SavedStation> {
   }
 
   var rows = List<SavedStation>()
-  parts = station.history.split(max_row_readings)
+  parts = history_parts.split(station.history, max_row_readings)
   spec all_parts = parts
   for at, part in take parts {
     invariant rows.size == at
@@ -138,9 +136,7 @@ pub fn reloaded(saved: Desk) -> Desk {
     }
 
     proof row_can_follow(saved, rows, at)
-    prove if row.is_continuation {
-      history.are_apart(loaded.stations[row.name].history, row.history)
-    }
+    prove if row.is_continuation { are_apart(loaded.stations[row.name].history, row.history) }
 
     // A voided reading is in no row's history, so it can't stand in the new desk.
     prove if row.voiding is some(line) { not rows_hold(rows, row.name, line.date, line.reading) }
@@ -188,7 +184,7 @@ fn restore_in_turn(edit loaded: Desk, row: SavedStation) {
   proved require if row.is_continuation {
     loaded.stations.get(row.name) is some(station) and match row.voiding {
       some(line) => not station.history.holds(line.date, line.reading)
-      none => station.audit.is_empty() and history.are_apart(station.history, row.history)
+      none => station.audit.is_empty() and are_apart(station.history, row.history)
     }
   }
 
@@ -286,7 +282,7 @@ spec fn is_true_of(saved: Desk, row: SavedStation) -> Bool {
 spec fn may_precede(earlier: SavedStation, later: SavedStation) -> Bool {
   if earlier.name == later.name {
     later.is_continuation
-      and history.are_apart(earlier.history, later.history)
+      and are_apart(earlier.history, later.history)
       and (earlier.voiding is none or later.voiding is not none)
   }
 }
@@ -300,7 +296,7 @@ proof fn row_can_follow(saved: Desk, rows: [SavedStation], at: Int) {
   claim row.is_continuation == rows[..at].any(each => each.name == row.name)
   claim if row.voiding is none { audit_in(rows[..at], row.name).is_empty() }
   claim every each in rows[..at] {
-    each.name != row.name or history.are_apart(each.history, row.history)
+    each.name != row.name or are_apart(each.history, row.history)
   }
 }
 

@@ -2,6 +2,7 @@
 import time
 import ./audit { Voiding, has_voided, is_retry }
 import ./history { History }
+import ./history_parts
 import ./readings { Reading }
 import ./refusal { Refusal }
 import ./room
@@ -195,7 +196,7 @@ pub fn Station.void(edit self, voiding: Voiding) -> Amendment {
 // Adds a later part of the history, from a snapshot.
 pub fn Station.restore_history(edit self, part: History) {
   if not @audit.is_empty() { panic("a station's readings came after its audit") }
-  @history.join(part)
+  history_parts.join(edit @history, part)
   @status = status_of(@history.surveys)
 }
 

@@ -1,5 +1,5 @@
 // All that the server keeps: the stations along the route, and the names that they have had.
-part snapshots
+part snapshots, snapshots_proof
 
 import bytes { Bytes }
 import time

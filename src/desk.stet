@@ -1,5 +1,5 @@
 // All that the server keeps: the stations along the route, and the names that they have had.
-part snapshots, snapshots_proof
+part snapshots, snapshots_proof, old_forms/row_v1
 
 import bytes { Bytes }
 import time

@@ -148,7 +148,7 @@ test "a snapshot's rows are small, however long the histories and audits that th
 
   saved.each_row(row => {
     expect bytes.memory_size(row) is some(size) and size <= 32 << 10
-    loaded.restore(bytes.try_decode<SavedStation>(bytes.encode(row)) else panic("unreadable"))
+    loaded.restore(bytes.try_decode<SnapshotRow>(bytes.encode(row)) else panic("unreadable"))
   })
 
   expect loaded == saved
@@ -186,10 +186,28 @@ test "a snapshot from before the records were boxed still loads" {
 
   for row in earlier_rows {
     saved = codec.from_hex(row) else panic("that's hex")
-    loaded.restore(bytes.try_decode<SavedStation>(saved) else panic("unreadable"))
+    loaded.restore(bytes.try_decode<SnapshotRow>(saved) else panic("unreadable"))
   }
 
   expect loaded == expected
+}
+
+// test/earlier_records.stet loads the other three kinds of row.
+test "a row of version 1 that adds to a history is still read as that" {
+  var part = history.new()
+  part.insert(time.Date.from_day_number(3), Reading {
+    crew: "BO",
+    electrode: :sce,
+    potential: -800,
+  })
+
+  saved = codec.from_hex(
+    "86df30cb765684aecb7ed145dd414101e082000086870261823b9fb2c56183124c31e095f0391f0342424fc07ac3"
+      + "03e007"
+  ) else panic("that's hex")
+
+  expect bytes.try_decode<SnapshotRow>(saved)
+    == SnapshotRow { name: "A", content: :more_history(part) }
 }
 
 // Otherwise a server whose memory was full would need more than it has to start again.
@@ -220,10 +238,9 @@ test "a snapshot can't make a voided reading stand, whichever row comes first" {
   loaded.restore(history_rows("A", saved.stations["A"])[0])
 
   _ = saved.file("A", today, failure, today)
-  station = saved.stations["A"]
   rows = [
-    SavedStation { ..history_rows("A", station)[0], is_continuation: true },
-    audit_row("A", station, longest_voiding(today, failure)),
+    SnapshotRow { name: "A", content: :more_history(saved.stations["A"].history) },
+    SnapshotRow { name: "A", content: :audit_line(longest_voiding(today, failure)) },
   ]
 
   first = each(0, 1)

@@ -1,17 +1,21 @@
-// The proof that a snapshot loads whole. The server runs nothing in this file. Its functions only
-// call `each_row` and `restore` as the engine does, so that claims can be made about the two
-// together.
+// The proof that a snapshot loads whole. The server runs nothing in this file. Its two functions
+// call `each_row` and `restore` as the engine does, so that a claim can be about both together.
 part of desk
 
-// Saves a snapshot of a desk and loads it into a new one, as the engine does for a restart.
-pub fn reloaded(saved: Desk) -> Desk {
+// A row reads back from its bytes as it was written.
+pub proof fn row_reads_back(row: SnapshotRow) {
+  claim bytes.try_decode<SnapshotRow>(bytes.encode(row)) == row
+}
+
+// Stands for a restart, in which the engine saves a desk's rows and loads them into a new one.
+pub fn after_restart(saved: Desk) -> Desk {
   // **Snapshots.** A desk's own rows pass every check, and every station comes back with the same
   // position, readings, audit, status and old names.
   claim never panics
   claim terminates
   claim result == saved
 
-  (rows, name_rows) = snapshot_of(saved)
+  (rows, owner_rows) = snapshot_of(saved)
   var loaded = new()
   for at, row in rows {
     // The new desk has the stations, positions, readings and audits of the rows that are done.
@@ -31,16 +35,24 @@ pub fn reloaded(saved: Desk) -> Desk {
     }
 
     proof row_can_follow(saved, rows, at)
-    prove if row.is_continuation { are_apart(loaded.stations[row.name].history, row.history) }
+    prove if row.content is :more_history(part) {
+      are_apart(loaded.stations[row.name].history, part)
+    }
 
     // A voided reading is in no row's history, so it can't stand in the new desk.
-    prove if row.voiding is some(line) { not rows_hold(rows, row.name, line.date, line.reading) }
-    prove if row.voiding is some(line) {
+    prove if row.content is :audit_line(line) {
+      not rows_hold(rows, row.name, line.date, line.reading)
+    }
+
+    prove if row.content is :audit_line(line) {
       not rows_hold(rows[..at], row.name, line.date, line.reading)
     }
 
-    prove if row.voiding is some(line) { not loaded.holds(row.name, line.date, line.reading) }
-    restore_in_turn(edit loaded, row)
+    prove if row.content is :audit_line(line) {
+      not loaded.holds(row.name, line.date, line.reading)
+    }
+
+    loaded.restore(row)
   }
 
   // Those are the saved desk's, and the same readings make the same history.
@@ -48,22 +60,13 @@ pub fn reloaded(saved: Desk) -> Desk {
     history.arrival_order_is_ignored(station.history, loaded.stations[name].history)
   }
 
-  restore_names(edit loaded, name_rows, saved.owners)
-  loaded
-}
-
-// This is `restore`, for all the rows of names.
-fn restore_names(edit loaded: Desk, rows: [SavedStation], owners: Map<Name, Name>) {
-  proved require loaded.owners.is_empty() and rows == rows_of_names(owners)
-  claim never panics
-  claim loaded.owners == owners and loaded.stations == old loaded.stations
-
-  for at, row in rows {
-    invariant loaded.stations == old loaded.stations
+  prove loaded.stations == saved.stations
+  for at, row in owner_rows {
+    invariant loaded.stations == saved.stations
     invariant every name: Name {
       loaded.owners.get(name)
-        == if owners.entry_list()[..at].any(each => each.key == name) {
-          owners.get(name)
+        == if saved.owners.entry_list()[..at].any(each => each.key == name) {
+          saved.owners.get(name)
         } else {
           none
         }
@@ -71,49 +74,14 @@ fn restore_names(edit loaded: Desk, rows: [SavedStation], owners: Map<Name, Name
 
     loaded.restore(row)
   }
+
+  loaded
 }
 
-// This is `restore`, for a station's row that follows from the ones before it.
-fn restore_in_turn(edit loaded: Desk, row: SavedStation) {
-  proved require row.first_name is none
-  proved require if row.is_continuation {
-    loaded.stations.get(row.name) is some(station) and match row.voiding {
-      some(line) => not station.history.holds(line.date, line.reading)
-      none => station.audit.is_empty() and are_apart(station.history, row.history)
-    }
-  }
-
+// Returns the rows that the engine would be given: the stations', and then the owners'.
+fn snapshot_of(saved: Desk) -> (List<SnapshotRow>, List<SnapshotRow>) {
   claim never panics
-  claim loaded.owners == old loaded.owners
-  claim every name: Name {
-    name == row.name or loaded.stations.get(name) == (old loaded.stations).get(name)
-  }
-
-  claim loaded.stations.get(row.name) is some(station)
-    and if row.is_continuation {
-      station.position == (old loaded.stations)[row.name].position and match row.voiding {
-        some(line) => station.history == (old loaded.stations)[row.name].history
-          and station.audit == (old loaded.stations)[row.name].audit + [Box.of(line)]
-        none => station.audit.is_empty() and every date: time.Date {
-          every reading: Reading {
-            station.history.holds(date, reading)
-              == ((old loaded).holds(row.name, date, reading) or row.history.holds(date, reading))
-          }
-        }
-      }
-    } else {
-      station.position == row.position
-        and station.history == row.history
-        and station.audit.is_empty()
-    }
-
-  loaded.restore(row)
-}
-
-// Returns the rows that the engine would be given: the stations', and then the names'.
-fn snapshot_of(saved: Desk) -> (List<SavedStation>, List<SavedStation>) {
-  claim never panics
-  claim are_rows_of(saved, result.0) and result.1 == rows_of_names(saved.owners)
+  claim are_rows_of(saved, result.0) and result.1 == rows_of_owners(saved.owners)
   claim every name: Name {
     result.0.any(each => each.name == name) == saved.stations.has(name)
   }
@@ -127,75 +95,100 @@ fn snapshot_of(saved: Desk) -> (List<SavedStation>, List<SavedStation>) {
     }
   }
 
-  var rows = List<SavedStation>()
+  var rows = List<SnapshotRow>()
   saved.each_row(row => rows.push(row))
   spec station_rows = saved.stations.entry_list().flat_map(rows_of_entry)
-  prove rows == station_rows + rows_of_names(saved.owners)
-  name_rows = rows.split_off(rows.size - saved.owners.size)
+  prove rows == station_rows + rows_of_owners(saved.owners)
+  owner_rows = rows.split_off(rows.size - saved.owners.size)
   prove rows == station_rows
   proof rows_describe(saved, saved.stations.size)
-  (rows, name_rows)
+  (rows, owner_rows)
 }
 
-spec fn rows_hold(rows: [SavedStation], name: Name, date: time.Date, reading: Reading) -> Bool {
-  any row in rows { row.name == name and row.history.holds(date, reading) }
+spec fn rows_of_owners(owners: Map<Name, Name>) -> [SnapshotRow] {
+  owners.entry_list().map(entry => SnapshotRow { name: entry.key, content: :owner(entry.value) })
 }
 
-spec fn rows_of_names(owners: Map<Name, Name>) -> [SavedStation] {
-  owners.entry_list().map(entry => name_row(entry.key, entry.value))
+spec fn rows_of_audit(name: Name, lines: [Box<Voiding>]) -> [SnapshotRow] {
+  lines.map(line => SnapshotRow { name, content: :audit_line(line) })
 }
 
-spec fn rows_of_entry(entry: MapEntry<Name, Station>) -> [SavedStation] {
-  history_rows(entry.key, entry.value)
-    + entry.value.audit.map(line => audit_row(entry.key, entry.value, line))
+spec fn rows_of_entry(entry: MapEntry<Name, Station>) -> [SnapshotRow] {
+  history_rows(entry.key, entry.value) + rows_of_audit(entry.key, entry.value.audit)
 }
 
-spec fn audit_in(rows: [SavedStation], name: Name) -> [Box<Voiding>] {
-  rows.flat_map(row => if row.name == name and row.voiding is some(line) {
+// The part of a history that a row has, which is empty for the other kinds of row.
+spec fn part_in(row: SnapshotRow) -> History {
+  match row.content {
+    :station(_, part) | :more_history(part) => part
+    :audit_line(_) | :owner(_) => history.new()
+  }
+}
+
+spec fn rows_hold(rows: [SnapshotRow], name: Name, date: time.Date, reading: Reading) -> Bool {
+  any row in rows { row.name == name and part_in(row).holds(date, reading) }
+}
+
+spec fn audit_in(rows: [SnapshotRow], name: Name) -> [Box<Voiding>] {
+  rows.flat_map(row => if row.name == name and row.content is :audit_line(line) {
     [Box.of(line)]
   } else {
     []
   })
 }
 
+// The first row has the station's position, and each of its readings is in just one row.
+spec fn are_history_rows(rows: [SnapshotRow], name: Name, station: Station) -> Bool {
+  rows.size > 0
+    and (every at in 0..rows.size {
+      rows[at].name == name
+        and rows[at] == history_row(name, station.position, part_in(rows[at]), at)
+        and every earlier in 0..at { are_apart(part_in(rows[earlier]), part_in(rows[at])) }
+    })
+    and every date: time.Date {
+      every reading: Reading {
+        rows_hold(rows, name, date, reading) == station.history.holds(date, reading)
+      }
+    }
+}
+
 // Each row is true of its station, and a station's rows are in the order that `restore` needs.
-spec fn are_rows_of(saved: Desk, rows: [SavedStation]) -> Bool {
+spec fn are_rows_of(saved: Desk, rows: [SnapshotRow]) -> Bool {
   every later in 0..rows.size {
     is_true_of(saved, rows[later])
-      and (not rows[later].is_continuation
+      and (rows[later].content is :station(_, _)
         or (later > 0 and rows[later - 1].name == rows[later].name))
       and every earlier in 0..later { may_precede(rows[earlier], rows[later]) }
   }
 }
 
-spec fn is_true_of(saved: Desk, row: SavedStation) -> Bool {
-  saved.position_of(row.name) == row.position
-    and row.first_name is none
-    and if row.voiding is some(line) {
-      row.is_continuation
-        and row.history.surveys.is_empty()
-        and not saved.holds(row.name, line.date, line.reading)
-    }
+spec fn is_true_of(saved: Desk, row: SnapshotRow) -> Bool {
+  saved.stations.has(row.name) and match row.content {
+    :station(position, _) => saved.position_of(row.name) == position
+    :more_history(_) => true
+    :audit_line(line) => not saved.holds(row.name, line.date, line.reading)
+    :owner(_) => false
+  }
 }
 
-spec fn may_precede(earlier: SavedStation, later: SavedStation) -> Bool {
+spec fn may_precede(earlier: SnapshotRow, later: SnapshotRow) -> Bool {
   if earlier.name == later.name {
-    later.is_continuation
-      and are_apart(earlier.history, later.history)
-      and (earlier.voiding is none or later.voiding is not none)
+    later.content is not :station(_, _)
+      and are_apart(part_in(earlier), part_in(later))
+      and (earlier.content is not :audit_line(_) or later.content is :audit_line(_))
   }
 }
 
 // What the rows before a row mean for it.
-proof fn row_can_follow(saved: Desk, rows: [SavedStation], at: Int) {
+proof fn row_can_follow(saved: Desk, rows: [SnapshotRow], at: Int) {
   require are_rows_of(saved, rows), 0 <= at < rows.size
 
   spec row = rows[at]
   claim is_true_of(saved, row)
-  claim row.is_continuation == rows[..at].any(each => each.name == row.name)
-  claim if row.voiding is none { audit_in(rows[..at], row.name).is_empty() }
+  claim (row.content is not :station(_, _)) == rows[..at].any(each => each.name == row.name)
+  claim if row.content is not :audit_line(_) { audit_in(rows[..at], row.name).is_empty() }
   claim every each in rows[..at] {
-    each.name != row.name or are_apart(each.history, row.history)
+    each.name != row.name or are_apart(part_in(each), part_in(row))
   }
 }
 
@@ -231,13 +224,13 @@ proof fn rows_describe(saved: Desk, count: Int) {
     last = entries[count - 1]
     earlier = saved.stations.entry_list()[..count - 1].flat_map(rows_of_entry)
     first_rows = history_rows(last.key, last.value)
-    audit_rows = last.value.audit.map(line => audit_row(last.key, last.value, line))
+    audit_rows = rows_of_audit(last.key, last.value.audit)
     prove rows == earlier + first_rows + audit_rows
     prove every name: Name {
       audit_in(rows, name)
         == audit_in(earlier, name) + if name == last.key { last.value.audit } else { [] }
     } by {
-      audit_rows_give_audit(last.value, last.key, last.value.audit, name)
+      audit_rows_give_audit(last.key, last.value.audit, name)
       prove audit_in(first_rows, name).is_empty()
       prove audit_in(rows, name)
         == audit_in(earlier, name) + audit_in(first_rows, name) + audit_in(audit_rows, name)
@@ -245,17 +238,6 @@ proof fn rows_describe(saved: Desk, count: Int) {
   }
 }
 
-proof fn audit_rows_give_audit(
-  station: Station,
-  own_name: Name,
-  lines: [Box<Voiding>],
-  name: Name,
-) {
-  claim audit_in(lines.map(line => audit_row(own_name, station, line)), name)
-    == if name == own_name { lines } else { [] }
-}
-
-// A row reads back from its bytes as it was written.
-pub proof fn row_reads_back(row: SavedStation) {
-  claim bytes.try_decode<SavedStation>(bytes.encode(row)) == row
+proof fn audit_rows_give_audit(own_name: Name, lines: [Box<Voiding>], name: Name) {
+  claim audit_in(rows_of_audit(own_name, lines), name) == if name == own_name { lines } else { [] }
 }

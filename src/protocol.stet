@@ -282,6 +282,21 @@ pub fn format_refusal(reason: Refusal) -> Text {
   "ERR {description}\n"
 }
 
+// Why a line gets neither an answer nor a refusal from the desk.
+pub type Trouble = bad_request | no_room | try_again | report_too_long
+
+// These take no memory, since they may have to be sent when there's none.
+pub fn format_trouble(trouble: Trouble) -> Str {
+  claim result == wording.trouble(trouble)
+
+  match trouble {
+    :bad_request => "ERR bad_request\n"
+    :no_room => "ERR no_room\n"
+    :try_again => "ERR try_again\n"
+    :report_too_long => "ERR report_too_long\n"
+  }
+}
+
 fn format_electrode(electrode: Electrode) -> Text { electrode.name.upper_ascii() }
 
 fn format_measurement(reading: Reading) -> Text {

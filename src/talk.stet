@@ -12,6 +12,10 @@ import ./wording
 
 const max_line_size = 1024
 
+// The engine's errors have HTTP's statuses. It gives this one, Insufficient Storage, if the disk or
+// the memory had no room for a command, which then had no effect. After any other it may have had.
+const no_room_status = 507
+
 // This is under 64 KB, which the listener grants without a wait.
 const short_report_memory = 60 << 10
 
@@ -29,7 +33,7 @@ pub fn handle_connection(edit connection: listener.Connection) {
 
   // The client gets that line's whole reply.
   claim before listener.Connection.send(_, sent) {
-    last respond returned reply and sent == (reply else "ERR bad_request\n")
+    last respond returned reply and sent == (reply else wording.trouble(:bad_request))
   }
 
   loop {
@@ -41,7 +45,8 @@ pub fn handle_connection(edit connection: listener.Connection) {
     line = connection.read_line(max_line_size)
 
     // The client may be speaking some other protocol, so its later lines mustn't be run.
-    reply = respond(edit connection, line) else return connection.send("ERR bad_request\n")
+    reply = respond(edit connection, line)
+      else return connection.send(protocol.format_trouble(:bad_request))
     connection.send(reply)
     connection.flush()  // The next request may wait for the disk.
   }
@@ -54,33 +59,36 @@ fn respond(edit connection: listener.Connection, line: [u8]) -> Text? {
     asked == line and last Clock.now returned time and time == now
   }
 
-  claim before state_machine.execute<Desk, Command, Inquiry, Answer>(_, command) {
+  claim before run_command(command) {
     last protocol.parse returned some(request) and request == :command(command)
   }
 
-  claim before state_machine.look_up<Desk, Command, Inquiry, Answer, Refusal, Outcome>(_, inquiry) {
+  claim before run_inquiry(inquiry) {
     last protocol.parse returned some(request) and request == :query(inquiry.query)
   }
 
+  claim never uses Engine except [run_command, run_inquiry]
+
   // Any reply but an error is the engine's own answer, which it gives once the change is on disk.
   claim if succeeds and result is some(reply) and not reply.starts_with("ERR ") {
-    (last state_machine.execute<Desk, Command, Inquiry, Answer> returned answer
-        and reply == protocol.format_answer(answer))
-      or (last state_machine.look_up<Desk, Command, Inquiry, Answer, Refusal, Outcome> returned outcome
+    (last run_command returned answer and reply == protocol.format_answer(answer))
+      or (last run_inquiry returned outcome
         and outcome is :ready(report)
         and reply == protocol.format_report(report))
   }
 
   // A command's answer or refusal is passed on, so an error never hides a change that was made.
-  claim every state_machine.execute<Desk, Command, Inquiry, Answer> returned answer {
-    succeeds and result == protocol.format_answer(answer)
-  }
+  claim every run_command returned answer { succeeds and result == protocol.format_answer(answer) }
 
   claim every run_command failed problem {
     succeeds and result is some(reply) and match problem {
       Refusal(reason) => reply == wording.refusal(reason)
       error.Error(trouble) => reply
-        == if trouble.status == 507 { "ERR no_room\n" } else { "ERR try_again\n" }
+        == if trouble.status == 507 {
+          wording.trouble(:no_room)
+        } else {
+          wording.trouble(:try_again)
+        }
     }
   }
 
@@ -93,13 +101,11 @@ fn respond(edit connection: listener.Connection, line: [u8]) -> Text? {
   // Want of memory never ends the connection, whose goodbye would tell the client to try again. The
   // client is told that its report is too long, and is told so for no other reason.
   claim if fails listener.EndReason(reason) { reason is not :full }
-  claim (succeeds and result == "ERR report_too_long\n")
+  claim (succeeds and result is some(reply) and reply == wording.trouble(:report_too_long))
     == (listener.Connection.reserve_memory failed :full)
 
   // A valid request is never turned down untried, and no command is run twice.
-  claim after protocol.parse returned some(:command(_)) {
-    state_machine.execute<Desk, Command, Inquiry, Answer>.calls.size == 1
-  }
+  claim after protocol.parse returned some(:command(_)) { run_command.calls.size == 1 }
 
   claim after protocol.parse returned some(:query(_)) { fetch_report called }
 
@@ -111,16 +117,37 @@ fn respond(edit connection: listener.Connection, line: [u8]) -> Text? {
   } catch e {
     match e {
       Refusal(reason) => protocol.format_refusal(reason)
-      error.Error { status: 507, .. } => "ERR no_room\n"
-      error.Error(_) => "ERR try_again\n"
-      listener.EndReason(:full) => "ERR report_too_long\n"
+      error.Error(problem) if problem.status == no_room_status => protocol.format_trouble(:no_room)
+      error.Error(_) => protocol.format_trouble(:try_again)
+      listener.EndReason(:full) => protocol.format_trouble(:report_too_long)
       listener.EndReason(reason) => fail reason
     }
   }
 }
 
-// A claim can read this function's failure, and not that of the generic one that it calls.
-fn run_command(take command: Command) -> Answer { state_machine.execute(Engine, command) }
+// The engine is only called by these two, which pass on just what they're given and what it
+// answers. So other claims can name them, and needn't spell out the engine's type arguments.
+fn run_command(take command: Command) -> Answer {
+  claim before state_machine.execute<Desk, Command>(_, sent) { sent == old command }
+  claim state_machine.execute.calls.size == 1
+  claim every state_machine.execute<Desk, Command, Inquiry, Answer> returned answer {
+    succeeds and result == answer
+  }
+
+  claim if succeeds { state_machine.execute returned _ }
+
+  state_machine.execute(Engine, command)
+}
+
+fn run_inquiry(take inquiry: Inquiry) -> Outcome {
+  claim before state_machine.look_up<Desk, Command, Inquiry>(_, sent) { sent == old inquiry }
+  claim if succeeds {
+    last state_machine.look_up<Desk, Command, Inquiry, Answer, Refusal, Outcome> returned outcome
+      and result == outcome
+  }
+
+  state_machine.look_up(Engine, inquiry)
+}
 
 // A report's copy of the records and its text take this much, as measured with the longest names.
 table memory_per_line(query: Query) -> Int {
@@ -132,15 +159,17 @@ table memory_per_line(query: Query) -> Int {
 // Waits for as much memory as this report needs, which only the engine can tell.
 fn fetch_report(edit connection: listener.Connection, query: Query) -> Report {
   // The engine never makes a report that there's no memory for.
-  claim before state_machine.look_up<Desk, Command, Inquiry, Answer, Refusal, Outcome>(_, inquiry) {
+  claim before run_inquiry(inquiry) {
     last listener.Connection.reserve_memory(_, size) returned _
       and size >= inquiry.max_lines * memory_per_line(query)
   }
 
+  claim never uses Engine except [run_inquiry]
+
   var max_lines = short_report_memory / memory_per_line(query)
   loop {
     connection.reserve_memory(max_lines * memory_per_line(query))
-    match take state_machine.look_up(Engine, Inquiry { query, max_lines }) {
+    match take run_inquiry(Inquiry { query, max_lines }) {
       :ready(report) => return report
       :too_long(line_count) => max_lines = line_count + line_count / 16  // It may grow meanwhile.
     }
@@ -150,8 +179,8 @@ fn fetch_report(edit connection: listener.Connection, query: Query) -> Report {
 // A shutdown ends a connection between requests, when there's nothing to reply to.
 pub fn send_goodbye(socket: net.Conn, reason: listener.EndReason) {
   match reason {
-    :full => _ = Net.write(socket, "ERR try_again\n")
-    :too_long => _ = Net.write(socket, "ERR bad_request\n")
+    :full => _ = Net.write(socket, protocol.format_trouble(:try_again))
+    :too_long => _ = Net.write(socket, protocol.format_trouble(:bad_request))
     :idle | :draining | :stopped(_) | :closed | :aborted => {}
   }
 }

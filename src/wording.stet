@@ -1,9 +1,10 @@
-// The requests and replies as README.md words them, for the claims in protocol.stet. Keep them
-// apart from the functions that read and write the text, so that one slip can't change both.
+// The requests and replies as README.md words them, for the claims in protocol.stet and talk.stet.
+// Keep them apart from the code that reads and writes the text, so that one slip can't change both.
 import time
 import ./audit { Voiding }
 import ./commands { Command }
 import ./desk { Placement, Receipt, Renaming, Ruling }
+import ./protocol { Trouble }
 import ./queries { Finding, Query, StationHistory }
 import ./readings { Electrode, Millivolts, Reading }
 import ./refusal { Refusal }
@@ -70,6 +71,15 @@ pub spec fn refusal(reason: Refusal) -> [u8] {
     :too_many_readings => "ERR too_many_readings\n"
     :future_date => "ERR future_date\n"
     :conflict(stored) => "ERR conflict " + measurement(stored) + "\n"
+  }
+}
+
+pub spec fn trouble(met: Trouble) -> [u8] {
+  match met {
+    :bad_request => "ERR bad_request\n"
+    :no_room => "ERR no_room\n"
+    :try_again => "ERR try_again\n"
+    :report_too_long => "ERR report_too_long\n"
   }
 }
 

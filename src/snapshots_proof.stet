@@ -1,4 +1,4 @@
-// The proof that a snapshot loads whole. The server runs nothing in this file. Its two functions
+// The proof that a snapshot loads whole. The server runs nothing in this file. Its functions only
 // call `each_row` and `restore` as the engine does, so that a claim can be about both together.
 part of desk
 
@@ -52,7 +52,7 @@ pub fn after_restart(saved: Desk) -> Desk {
       not loaded.holds(row.name, line.date, line.reading)
     }
 
-    loaded.restore(row)
+    step_of_restart(edit loaded, row)
   }
 
   // Those are the saved desk's, and the same readings make the same history.
@@ -72,10 +72,19 @@ pub fn after_restart(saved: Desk) -> Desk {
         }
     }
 
-    loaded.restore(row)
+    step_of_restart(edit loaded, row)
   }
 
   loaded
+}
+
+// This is just `restore`. The engine calls that with any row, so it can't require one that fits.
+fn step_of_restart(edit loaded: Desk, row: SnapshotRow) {
+  proved require fits(loaded, row)
+  claim never panics
+  claim gains_row(old loaded, loaded, row)
+
+  loaded.restore(row)
 }
 
 // Returns the rows that the engine would be given: the stations', and then the owners'.
@@ -103,6 +112,49 @@ fn snapshot_of(saved: Desk) -> (List<SnapshotRow>, List<SnapshotRow>) {
   prove rows == station_rows
   proof rows_describe(saved, saved.stations.size)
   (rows, owner_rows)
+}
+
+// The row passes all of `restore`'s checks.
+spec fn fits(loaded: Desk, row: SnapshotRow) -> Bool {
+  match row.content {
+    :station(_, _) | :owner(_) => true
+    :more_history(part) => loaded.stations.get(row.name) is some(station)
+      and station.audit.is_empty()
+      and are_apart(station.history, part)
+    :audit_line(line) => loaded.stations.get(row.name) is some(station)
+      and not station.history.holds(line.date, line.reading)
+  }
+}
+
+// The desk has gained what this row says, and nothing else has changed.
+spec fn gains_row(was: Desk, now: Desk, row: SnapshotRow) -> Bool {
+  if row.content is :owner(owner) {
+    return now.stations == was.stations and every name: Name {
+      now.owners.get(name) == if name == row.name { owner } else { was.owners.get(name) }
+    }
+  }
+
+  now.owners == was.owners
+    and (every name: Name {
+      name == row.name or now.stations.get(name) == was.stations.get(name)
+    })
+    and now.stations.get(row.name) is some(station)
+    and match row.content {
+      :station(position, part) =>
+        station.position == position and station.history == part and station.audit.is_empty()
+      :more_history(part) => was.position_of(row.name) == station.position
+        and station.audit == was.audit_of(row.name)
+        and every date: time.Date {
+          every reading: Reading {
+            station.history.holds(date, reading)
+              == (was.holds(row.name, date, reading) or part.holds(date, reading))
+          }
+        }
+      :audit_line(line) => was.position_of(row.name) == station.position
+        and was.stations.get(row.name)?.history == station.history
+        and station.audit == was.audit_of(row.name) + [Box.of(line)]
+      :owner(_) => false
+    }
 }
 
 spec fn rows_of_owners(owners: Map<Name, Name>) -> [SnapshotRow] {

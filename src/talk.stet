@@ -13,7 +13,7 @@ import ./wording
 const max_line_size = 1024
 
 // The engine's errors have HTTP's statuses. It gives this one, Insufficient Storage, if the disk or
-// the memory had no room for a command, which then had no effect. After any other it may have had.
+// the memory had no room for a command, which then had no effect. Other errors leave that unknown.
 const no_room_status = 507
 
 // This is under 64 KB, which the listener grants without a wait.
@@ -67,7 +67,8 @@ fn respond(edit connection: listener.Connection, line: [u8]) -> Text? {
     last protocol.parse returned some(request) and request == :query(inquiry.query)
   }
 
-  claim never uses Engine except [run_command, run_inquiry]
+  claim never uses state_machine.execute except [run_command]
+  claim never uses state_machine.look_up except [run_inquiry]
 
   // Any reply but an error is the engine's own answer, which it gives once the change is on disk.
   claim if succeeds and result is some(reply) and not reply.starts_with("ERR ") {
@@ -83,12 +84,7 @@ fn respond(edit connection: listener.Connection, line: [u8]) -> Text? {
   claim every run_command failed problem {
     succeeds and result is some(reply) and match problem {
       Refusal(reason) => reply == wording.refusal(reason)
-      error.Error(trouble) => reply
-        == if trouble.status == 507 {
-          wording.trouble(:no_room)
-        } else {
-          wording.trouble(:try_again)
-        }
+      error.Error(cause) => reply == wording.engine_failure(cause)
     }
   }
 
@@ -135,6 +131,7 @@ fn run_command(take command: Command) -> Answer {
   }
 
   claim if succeeds { state_machine.execute returned _ }
+  claim never uses state_machine.look_up
 
   state_machine.execute(Engine, command)
 }
@@ -145,6 +142,8 @@ fn run_inquiry(take inquiry: Inquiry) -> Outcome {
     last state_machine.look_up<Desk, Command, Inquiry, Answer, Refusal, Outcome> returned outcome
       and result == outcome
   }
+
+  claim never uses state_machine.execute
 
   state_machine.look_up(Engine, inquiry)
 }
@@ -164,7 +163,7 @@ fn fetch_report(edit connection: listener.Connection, query: Query) -> Report {
       and size >= inquiry.max_lines * memory_per_line(query)
   }
 
-  claim never uses Engine except [run_inquiry]
+  claim never uses state_machine.look_up except [run_inquiry]
 
   var max_lines = short_report_memory / memory_per_line(query)
   loop {

@@ -1,5 +1,6 @@
 // The requests and replies as README.md words them, for the claims in protocol.stet and talk.stet.
 // Keep them apart from the code that reads and writes the text, so that one slip can't change both.
+import error
 import time
 import ./audit { Voiding }
 import ./commands { Command }
@@ -81,6 +82,11 @@ pub spec fn trouble(met: Trouble) -> [u8] {
     :try_again => "ERR try_again\n"
     :report_too_long => "ERR report_too_long\n"
   }
+}
+
+// Only status 507, a full disk or memory, says that the command changed nothing.
+pub spec fn engine_failure(cause: error.Error) -> [u8] {
+  if cause.status == 507 { trouble(:no_room) } else { trouble(:try_again) }
 }
 
 pub spec fn receipt(given: Receipt) -> [u8] {
